@@ -1,0 +1,44 @@
+// A trial is what's on the arm at one time.
+import ./skin { Patch }
+
+pub const max_touches = 3
+
+// A feather can rest on its patch, or stroke it in either direction.
+pub table Tool | label: Str           | noun: Str {
+  feather      | "Feather"            | "a feather"
+  stroke_out   | "Stroke to hand"     | "a stroke to the hand"
+  stroke_in    | "Stroke to shoulder" | "a stroke to the shoulder"
+  ice          | "Ice cube"           | "an ice cube"
+}
+
+pub data Touch { tool: Tool, patch: Patch }
+
+// Every Trial is legal: it has at most three touches, and no two of them share a patch.
+pub type Trial { pub readonly touches: List<Touch> }
+  claim @touches.size <= 3
+  claim every later in 0..@touches.size {
+    every earlier in 0..later { @touches[earlier].patch != @touches[later].patch }
+  }
+
+pub fn Trial.new() -> Trial { Trial { touches: [] } }
+
+pub fn Trial.is_full(self) -> Bool { @touches.size == max_touches }
+
+pub fn Trial.touch_on(self, patch: Patch) -> Touch? {
+  @touches.first_where(touch => touch.patch == patch)
+}
+
+// The trial with one more touch, or the same trial if there's no room for that touch.
+pub fn Trial.plus(self, touch: Touch) -> Trial {
+  spec has_room = @touches.size < 3 and every other in @touches { other.patch != touch.patch }
+  claim result.touches == if has_room { @touches + [touch] } else { @touches }
+
+  if @is_full() or @touch_on(touch.patch) is not none { return self }
+  Trial { touches: @touches + [touch] }
+}
+
+pub fn Trial.without(self, patch: Patch) -> Trial {
+  claim result.touches == @touches.filter(touch => touch.patch != patch)
+
+  Trial { touches: @touches.filter(touch => touch.patch != patch) }
+}
