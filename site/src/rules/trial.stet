@@ -33,7 +33,7 @@ pub fn Trial.plus(self, touch: Touch) -> Trial {
   spec has_room = @touches.size < 3 and every other in @touches { other.patch != touch.patch }
   claim result.touches == if has_room { @touches + [touch] } else { @touches }
 
-  if @is_full() or @touch_on(touch.patch) is not none { return self }
+  if @is_full() or @touch_on(touch.patch) is not none { return copy self }
   Trial { touches: @touches + [touch] }
 }
 
@@ -41,4 +41,24 @@ pub fn Trial.without(self, patch: Patch) -> Trial {
   claim result.touches == @touches.filter(touch => touch.patch != patch)
 
   Trial { touches: @touches.filter(touch => touch.patch != patch) }
+}
+
+// Makes a trial from patches' names that are written in the source, as in `feathers: "C2 D2"`.
+pub fn written(
+  feathers: Str = "",
+  strokes_out: Str = "",
+  strokes_in: Str = "",
+  ice: Str = "",
+) -> Trial {
+  var trial = Trial()
+  for (tool, names) in [
+    (Tool.feather, feathers),
+    (Tool.stroke_out, strokes_out),
+    (Tool.stroke_in, strokes_in),
+    (Tool.ice, ice),
+  ] {
+    for patch in skin.patches_named(names) { trial = trial.plus(Touch { tool, patch }) }
+  }
+
+  trial
 }
