@@ -29,11 +29,12 @@ pub fn Trial.touch_on(self, patch: Patch) -> Touch? {
 }
 
 // The trial with one more touch, or the same trial if there's no room for that touch.
-pub fn Trial.plus(self, touch: Touch) -> Trial {
-  spec has_room = @touches.size < 3 and every other in @touches { other.patch != touch.patch }
-  claim result.touches == if has_room { @touches + [touch] } else { @touches }
+pub fn Trial.plus(take self, touch: Touch) -> Trial {
+  spec before = old @touches
+  spec has_room = before.size < 3 and every other in before { other.patch != touch.patch }
+  claim result.touches == if has_room { before + [touch] } else { before }
 
-  if @is_full() or @touch_on(touch.patch) is not none { return copy self }
+  if @is_full() or @touch_on(touch.patch) is not none { return self }
   Trial { touches: @touches + [touch] }
 }
 
