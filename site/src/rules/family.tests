@@ -1,0 +1,24 @@
+// Each wish is drawn with "|" for a tuft that's up, and "_" for one that's down.
+fn wishes_of(member: Monster) -> List<Text> {
+  member.wishes.map(wish => {
+    wish.pattern(member.tufts).map(is_up => if is_up { "|" } else { "_" }).join("")
+  })
+}
+
+expect wishes_of(pip()) == ["_|", "||"]
+expect wishes_of(bramble()) == ["_|_", "__|", "|||"]
+expect wishes_of(nib()) == ["__|", "_|_", "_||"]
+expect wishes_of(swoosh()) == ["__|", "|_|", "|||"]
+expect wishes_of(mumble()) == ["_|_", "_||", "|_|"]
+expect wishes_of(gran()) == ["|__|_", "__|||", "_|||_", "||||_"]
+
+test "any touches that make the pattern grant a wish" {
+  both = pip().wishes[1]
+  expect both.is_granted_by(pip().tufts, written(feathers: "D2"))
+  expect both.is_granted_by(pip().tufts, written(feathers: "C2", strokes_in: "F2", ice: "A4"))
+}
+
+test "a tuft too many or too few doesn't" {
+  expect not pip().wishes[0].is_granted_by(pip().tufts, written(feathers: "D2"))
+  expect not pip().wishes[1].is_granted_by(pip().tufts, written(feathers: "E2"))
+}

@@ -1,0 +1,49 @@
+// A monster is a row of tufts, and some patterns that it would like to feel.
+import ./nerve { Tuft }
+import ./surprise { is_fair }
+import ./trial { Trial }
+
+// Tufts are named for their colors, in this order from the shoulder to the hand.
+pub const tuft_names: List<Text> = ["Cherry", "Mango", "Lime", "Sky", "Plum"]
+
+// Whether each tuft is standing up.
+pub type Pattern = List<Bool>
+
+pub type Horns = nubs | curls | feelers
+
+pub data Look { hue: Int, eyes: Int, horns: Horns }
+
+// A wish isn't kept as a pattern, but as the touches that the monster has in mind. So it can't ask
+// for a pattern that no legal touches make.
+pub data Wish { example: Trial }
+
+pub data Monster {
+  name: Text,
+  look: Look,
+  // These are what it says at the start, the notebook's advice, and what it has learned by the end.
+  greeting: Text,
+  advice: Text,
+  discovery: Text,
+  tufts: List<Tuft> where 1 <= it.size <= 5 and it.all(is_fair),
+  wishes: List<Wish>,
+}
+
+pub fn pattern_from(tufts: [Tuft], trial: Trial) -> Pattern {
+  claim result.size == tufts.size
+  claim every i, tuft in tufts { result[i] == tuft.rises(trial) }
+
+  tufts.map(tuft => tuft.rises(trial))
+}
+
+pub fn Wish.pattern(self, tufts: [Tuft]) -> Pattern { pattern_from(tufts, @example) }
+
+pub fn Wish.is_granted_by(self, tufts: [Tuft], trial: Trial) -> Bool {
+  // Only the pattern counts, and not whether these are the touches that the monster had in mind.
+  claim result == every i, tuft in tufts { tuft.rises(trial) == @pattern(tufts)[i] }
+
+  pattern_from(tufts, trial) == @pattern(tufts)
+}
+
+pub proof fn every_wish_can_be_granted(wish: Wish, tufts: [Tuft]) {
+  claim wish.is_granted_by(tufts, wish.example)
+}
