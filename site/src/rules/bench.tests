@@ -1,0 +1,88 @@
+import ./trial { written }
+
+fn at(name: Str) -> Patch { skin.patches_named(name)[0] }
+
+fn tap(edit bench: Bench, name: Str, tool: Tool = :feather) {
+  _ = bench.press(at(name), tool)
+  bench.release()
+}
+
+fn drag(edit bench: Bench, path: Str, tool: Tool = :feather) {
+  patches = skin.patches_named(path)
+  _ = bench.press(patches[0], tool)
+  for patch in patches { bench.drag_to(patch) }
+  bench.release()
+}
+
+fn swept_names(bench: Bench) -> Text {
+  bench.swept().map(((patch, _)) => skin.name_of(patch)).join(" ")
+}
+
+test "one tap puts a touch down, and another takes it off, whatever tool is chosen" {
+  var bench = Bench()
+  tap(edit bench, "C2")
+  expect bench.trial == written(feathers: "C2")
+  tap(edit bench, "C2", tool: :ice)
+  expect bench.trial == Trial()
+}
+
+test "a fourth touch is refused, and the drag that follows moves nothing" {
+  var bench = Bench()
+  for name in ["A1", "B1", "C1"] { tap(edit bench, name) }
+  expect not bench.press(at("D1"), :ice)
+  bench.drag_to(at("E1"))
+  expect bench.trial == written(feathers: "A1 B1 C1")
+}
+
+test "a dragged touch keeps its tool, hops over another, and can come back to its start" {
+  var bench = Bench()
+  tap(edit bench, "B1")
+  tap(edit bench, "A1", tool: :ice)
+  drag(edit bench, "A1 B1 C1")
+  expect bench.trial == written(feathers: "B1", ice: "C1")
+  drag(edit bench, "C1 D1 C1")
+  expect bench.trial == written(feathers: "B1", ice: "C1")
+}
+
+test "an interrupted tap takes nothing off" {
+  var bench = Bench()
+  tap(edit bench, "C2")
+  _ = bench.press(at("C2"), :feather)
+  bench.cancel()
+  bench.release()
+  expect bench.trial == written(feathers: "C2")
+}
+
+test "each sweep has its own patches, which come back when it does" {
+  var bench = Bench()
+  drag(edit bench, "A1 B1 C1")
+  expect swept_names(bench) == "A1 B1 C1"
+  drag(edit bench, "A2 B2")
+  expect swept_names(bench) == "A2 B2"
+  bench.lay_out(Trial(), :ice)
+  expect swept_names(bench) == ""
+  bench.lay_out(Trial(), :feather)
+  expect swept_names(bench) == "A1 B1 C1"
+}
+
+// Few patches are used, so that the steps often meet.
+type Near = Int where 0 <= it <= 4
+type Step = press(Near, Tool) | drag_to(Near) | release | cancel | clear
+
+test "a sweep only ever reports trials that have been on the arm" (steps: List<Step>) {
+  var bench = Bench(), seen = List<List<Touch>>()
+  for step in steps {
+    match step {
+      :press(patch, tool) => _ = bench.press(patch, tool)
+      :drag_to(patch) => bench.drag_to(patch)
+      :release => bench.release()
+      :cancel => bench.cancel()
+      :clear => bench.lay_out(Trial(), :feather)
+    }
+
+    seen.push(in_order(bench.trial))
+    expect bench.swept().all(((_, trial)) => seen.has(in_order(trial)))
+    expect bench.sweep.fixed.touches.all(touch => bench.trial.touches.has(touch))
+    if bench.held_patch() is some(patch) { expect bench.trial.touch_on(patch) is not none }
+  }
+}
