@@ -1,0 +1,34 @@
+// Where things are in the picture. The notebook's maps use the same positions for their patches.
+import math { tau }
+import ../rules/skin { Patch }
+
+pub data Point { x: F64 = 0.0, y: F64 = 0.0 }
+pub Point is vector
+
+pub fn Point.length(self) -> F64 { (@x * @x + @y * @y).sqrt() }
+
+// Angles run clockwise from the right, as they do on a canvas.
+pub fn polar(angle: F64, length: F64) -> Point { Point { x: angle.cos(), y: angle.sin() } * length }
+
+pub const width = 1100.0
+pub const height = 660.0
+
+pub const patch_width = 80.0
+pub const patch_radius = patch_width / 3.0.sqrt()
+const first_patch = Point { x: 230.0, y: 352.0 }
+
+pub fn center_of(patch: Patch) -> Point {
+  first_patch + Point {
+    x: F64(skin.half_steps_along(patch)) * patch_width / 2.0,
+    y: F64(skin.row_of(patch)) * patch_radius * 1.5,
+  }
+}
+
+pub fn patch_under(point: Point) -> Patch? {
+  nearest = try skin.patches.min_by(patch => (center_of(patch) - point).length())
+  if (center_of(nearest) - point).length() <= patch_radius { nearest } else { none }
+}
+
+pub fn hexagon(center: Point, radius: F64) -> List<Point> {
+  List.filled_by(6, corner => center + polar((F64(corner) + 0.5) * tau / 6.0, radius))
+}

@@ -1,0 +1,7 @@
+canvas {
+  display: block;
+  width: 100%;
+  height: auto;
+  border-radius: 22px;
+  background: linear-gradient(#2b1d5c, #553283 55%, #8a4b8f);
+}
