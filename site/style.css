@@ -19,3 +19,5 @@ body { background: #180f33 }
   padding: 0 20px 20px;
   background: none;
 }
+
+.lab { display: grid; gap: 10px; align-content: start }

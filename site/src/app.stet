@@ -1,8 +1,11 @@
 import ./stage { Stage }
+import ./tray { Tray }
 
 view Page() {
   <div class="page dark">
     <header><h1>"The Ticklish Monster"</h1></header>
-    <main><Stage/></main>
+    <main>
+      <section class="lab"><Stage/><Tray/></section>
+    </main>
   </div>
 }

@@ -4,4 +4,9 @@ canvas {
   height: auto;
   border-radius: 22px;
   background: linear-gradient(#2b1d5c, #553283 55%, #8a4b8f);
+  touch-action: none;
+  user-select: none;
+  -webkit-tap-highlight-color: transparent;
 }
+
+.over-skin { cursor: pointer }

@@ -32,3 +32,9 @@ pub fn patch_under(point: Point) -> Patch? {
 pub fn hexagon(center: Point, radius: F64) -> List<Point> {
   List.filled_by(6, corner => center + polar((F64(corner) + 0.5) * tau / 6.0, radius))
 }
+
+// The tufts grow in a row along the top of the arm.
+pub fn root_of(tuft: Int, count: Int) -> Point {
+  spacing = min(160.0, 480.0 / F64(max(count - 1, 1)))
+  Point { x: 585.0 + spacing * (F64(tuft) - F64(count - 1) / 2.0), y: 272.0 }
+}

@@ -1,24 +1,45 @@
 // Draws one frame of the whole picture.
 import browser
-import ../rules/monster { Look }
 import ./body
 import ./face
 import ./layout { Point }
+import ./motion { Motion }
 import ./patches
+import ./scene { Scene }
 import ./shapes { Pen, scatter }
+import ./touches
+import ./tufts
 
 // The canvas has more pixels than the picture has units, so that it's sharp on a fine screen.
 pub const pixels_per_unit = 1.6
 
-pub fn draw(pen: Pen, look: Look, seconds: F64) {
+pub fn draw(pen: Pen, scene: Scene, motion: Motion) {
   pen.set_transform(pixels_per_unit, 0, 0, pixels_per_unit, 0, 0)
   pen.clear_rect(0, 0, layout.width, layout.height)
   pen.line_cap = :round
   pen.line_join = :round
-  draw_night(pen, seconds)
-  body.draw_body(pen, look, seconds, 0.0)
-  face.draw_head(pen, look, seconds, 0.0, Point { x: 500.0, y: 450.0 })
-  patches.draw_patches(pen, look)
+  draw_night(pen, motion.seconds)
+  body.draw_body(pen, scene.look, motion.seconds, motion.giggle)
+  face.draw_head(pen, scene.look, motion.seconds, motion.giggle, motion.gaze)
+  patches.draw_patches(pen, scene)
+  draw_tufts(pen, scene, motion)
+  draw_touches(pen, scene, motion.seconds)
+}
+
+fn draw_tufts(pen: Pen, scene: Scene, motion: Motion) {
+  for tuft in 0..scene.standing.size {
+    root = layout.root_of(tuft, scene.standing.size)
+    tufts.draw_tuft(pen, tuft, root, motion.lift(tuft), motion.seconds)
+    tufts.draw_name_tag(pen, tuft, root)
+  }
+}
+
+fn draw_touches(pen: Pen, scene: Scene, seconds: F64) {
+  for touch in scene.touches {
+    scale = if scene.held == touch.patch { 1.2 } else { 1.0 }
+    center = layout.center_of(touch.patch)
+    shapes.placed(pen, center, () => touches.draw_tool(pen, touch.tool, seconds), scale: scale)
+  }
 }
 
 fn draw_night(pen: Pen, seconds: F64) {

@@ -1,0 +1,46 @@
+// Steps that the page tests share.
+import test_tabs { BrowserTab, TestColor, css, open_blank_tab }
+import ./rules/skin
+import ./scene/layout { Point }
+
+pub const arm = "canvas#arm"
+
+pub fn open_game() -> BrowserTab {
+  tab = open_blank_tab()
+  tab.add_touch_screen()
+  tab.set_frame_rate(10)
+  tab.visit("/")
+  tab
+}
+
+pub fn center(name: Str) -> Point { layout.center_of(skin.patches_named(name)[0]) }
+
+// Turns a point of the picture into pixels on the screen.
+pub fn on_arm(tab: BrowserTab, point: Point) -> Point {
+  point * (tab.bounding_box(css(arm)).width / layout.width)
+}
+
+// Presses on the first patch, moves over the others, and lets go.
+pub fn drag(tab: BrowserTab, path: Str) {
+  for i, name in path.words().list() {
+    point = on_arm(tab, center(name))
+    tab.point_at(css(arm), point.x, point.y)
+    if i == 0 { tab.pointer_down() }
+  }
+
+  tab.pointer_up()
+}
+
+pub fn tap_each(tab: BrowserTab, names: Str) {
+  for name in names.words() { drag(tab, name) }
+}
+
+pub fn text_of(tab: BrowserTab, selector: Str) -> Text { tab.texts(css(selector)).join(" | ") }
+
+pub fn outcome(tab: BrowserTab) -> Text { text_of(tab, "#outcome") }
+
+pub fn color_at(tab: BrowserTab, point: Point) -> Text {
+  pixel = on_arm(tab, point)
+  TestColor { r, g, b, .. } = tab.color_at(css(arm), pixel.x, pixel.y)
+  "#{r.hex(2)}{g.hex(2)}{b.hex(2)}"
+}

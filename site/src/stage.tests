@@ -1,0 +1,79 @@
+// Pip's Cherry is ticklish at C2, D2 and D3, and Mango at D2, E2, E3 and F2.
+import test_tabs { BrowserTab, css, wait }
+import ./helpers { arm, center, color_at, drag, on_arm, open_game, outcome, tap_each, text_of }
+
+with test_tabs
+
+// Looks for each tuft's color where it reaches only when it's standing.
+fn drawn_standing(tab: BrowserTab) -> (Bool, Bool) {
+  wait(1s)
+  (
+    color_at(tab, Point { x: 505.0, y: 200.0 }) == "#ff5d7a",
+    color_at(tab, Point { x: 665.0, y: 200.0 }) == "#ffb238",
+  )
+}
+
+test "tufts stand up and lie down as a feather is moved, whatever came before" {
+  tab = open_game()
+  expect outcome(tab) == "The skin is at rest." and drawn_standing(tab) == (false, false)
+  drag(tab, "A2 B2 C2")
+  expect outcome(tab) == "With a feather on C2, Cherry stands up."
+  expect drawn_standing(tab) == (true, false)
+  drag(tab, "C2 D2")
+  expect outcome(tab) == "With a feather on D2, Cherry and Mango stand up."
+  expect drawn_standing(tab) == (true, true)
+  drag(tab, "D2 E2")
+  expect drawn_standing(tab) == (false, true)
+  drag(tab, "E2 E1")
+  expect outcome(tab) == "With a feather on E1, no tuft stands up."
+  expect drawn_standing(tab) == (false, false)
+}
+
+test "with reduced motion, the tufts still show the result" {
+  tab = open_game()
+  tab.set_reduced_motion(true)
+  tap_each(tab, "F2")
+  expect drawn_standing(tab) == (false, true)
+}
+
+test "each tool puts down its own touch, and there's no room for a fourth" {
+  tab = open_game()
+  for (tool, name) in [("Ice cube", "E2"), ("Stroke to hand", "D2"), ("Stroke to shoulder", "H4")] {
+    tab.click(tool)
+    tap_each(tab, name)
+  }
+
+  tap_each(tab, "F2")
+  expect text_of(tab, ".count") == "3 of 3"
+  expect outcome(tab)
+    == "With an ice cube on E2, a stroke to the hand on D2 and a stroke to the shoulder on H4, Cherry stands up."
+  wait(200ms)
+  expect color_at(tab, center("E2")) == "#d6f4ff"
+  tap_each(tab, "E2")
+  expect text_of(tab, ".count") == "2 of 3"
+  tab.click("Clear the arm")
+  expect outcome(tab) == "The skin is at rest."
+}
+
+test "the keyboard can place, drag and remove a touch" {
+  tab = open_game()
+  tab.focus(css(arm))
+  for key in ["up", "down", "right", "space", "shift+right"] { tab.press(key) }
+  expect outcome(tab) == "With a feather on C2, Cherry stands up."
+  for key in ["left", "enter", "shift+right", "space"] { tab.press(key) }
+  expect outcome(tab) == "With a feather on C2, Cherry stands up."
+}
+
+test "a second finger is ignored, and an interrupted tap takes nothing off" {
+  tab = open_game()
+  tap_each(tab, "C2")
+  (first, second) = (on_arm(tab, center("C2")), on_arm(tab, center("F2")))
+  tab.finger_down(css(arm), first.x, first.y)
+  tab.finger_down(css(arm), second.x, second.y, finger: 2)
+  tab.finger_move(css(arm), second.x + 60.0, second.y, finger: 2)
+  tab.finger_up(finger: 2)
+  tab.cancel_touch()
+  expect outcome(tab) == "With a feather on C2, Cherry stands up."
+  tap_each(tab, "C2")
+  expect outcome(tab) == "The skin is at rest."
+}

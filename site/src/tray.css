@@ -1,0 +1,31 @@
+.tray { display: grid; gap: 10px }
+
+.tools { display: grid; grid-template-columns: repeat(4, 1fr); gap: 8px }
+
+.tool {
+  height: auto;
+  padding: 6px 10px;
+  gap: 8px;
+  border: 2px solid transparent;
+  border-radius: 16px;
+  background: #34236b;
+  color: #f3ecff;
+  font-weight: 700;
+  line-height: 1.15;
+  white-space: normal;
+}
+
+.tool:hover { background: #433086 }
+.tool[aria-pressed="true"] { background: var(--gold); color: var(--ink) }
+.tool canvas { flex: none; width: 44px; height: 44px }
+
+.readout { display: flex; align-items: center; gap: 12px; min-height: 44px }
+.readout p { flex: 1; margin: 0; color: #dcd0f7; line-height: 1.3 }
+
+.count {
+  padding: 3px 10px;
+  border-radius: 99px;
+  background: #34236b;
+  font-weight: 700;
+  white-space: nowrap;
+}

@@ -1,0 +1,34 @@
+// Trials and patterns, put into sentences.
+import ./rules/monster { Pattern, tuft_names }
+import ./rules/skin
+import ./rules/trial { Trial }
+
+pub fn listed(items: [Text]) -> Text {
+  last = items.last() else return ""
+  if items.size == 1 { last } else { "{items[..items.size - 1].join(", ")} and {last}" }
+}
+
+pub fn touches_in(trial: Trial) -> Text {
+  listed(trial.touches.map(touch => "{touch.tool.noun} on {skin.name_of(touch.patch)}"))
+}
+
+pub fn standing_names(pattern: Pattern) -> List<Text> {
+  var names = List<Text>()
+  for tuft, is_up in pattern {
+    if is_up { names.push(tuft_names[tuft]) }
+  }
+
+  names
+}
+
+pub fn outcome(trial: Trial, pattern: Pattern) -> Text {
+  if trial.touches.is_empty() { return "The skin is at rest." }
+  names = standing_names(pattern)
+  reaction = match names.size {
+    0 => "no tuft stands up"
+    1 => "{names[0]} stands up"
+    else => "{listed(names)} stand up"
+  }
+
+  "With {touches_in(trial)}, {reaction}."
+}
