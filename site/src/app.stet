@@ -1,3 +1,4 @@
+import ./mapping { Mapping }
 import ./stage { Stage }
 import ./tray { Tray }
 
@@ -6,6 +7,7 @@ view Page() {
     <header><h1>"The Ticklish Monster"</h1></header>
     <main>
       <section class="lab"><Stage/><Tray/></section>
+      <aside class="notebook light" aria-label="Notebook"><Mapping/></aside>
     </main>
   </div>
 }

@@ -1,14 +1,26 @@
 // The state of the game, and the things that a player can do to it.
 import ./rules/bench { Bench }
 import ./rules/monster { pattern_from }
+import ./rules/nerve { Taste, Zone }
 import ./rules/skin { Patch }
 import ./rules/trial { Tool, Trial }
+import ./rules/visit { Visit }
 import ./rules/visitors
 
 pub live monster = visitors.monster_numbered(0)
 
 pub var bench = Bench()
 pub var tool = Tool.feather
+pub var visit = Visit {}
+
+// The tuft whose map is open in the notebook.
+pub var chosen_tuft = 0
+
+pub live sketch = @visit.sketch(@chosen_tuft)
+
+// Whether the chosen tuft stood up, at each patch that the sweep has been over.
+pub live marks =
+  @bench.swept().map(((patch, trial)) => { (patch, @monster.tufts[@chosen_tuft].rises(trial)) })
 
 pub live standing = pattern_from(@monster.tufts, @bench.trial)
 
@@ -23,3 +35,9 @@ pub fn release() { @bench.release() }
 pub fn cancel_press() { @bench.cancel() }
 
 pub fn clear_arm() { @bench.lay_out(Trial(), @tool) }
+
+pub fn choose_tuft(tuft: Int) { @chosen_tuft = tuft }
+
+pub fn paint(patch: Patch, zone: Zone) { @visit.paint(@chosen_tuft, patch, zone) }
+
+pub fn mark_taste(taste: Taste) { @visit.mark_taste(@chosen_tuft, taste) }

@@ -44,3 +44,20 @@ pub fn color_at(tab: BrowserTab, point: Point) -> Text {
   TestColor { r, g, b, .. } = tab.color_at(css(arm), pixel.x, pixel.y)
   "#{r.hex(2)}{g.hex(2)}{b.hex(2)}"
 }
+
+pub const map = "svg#map"
+
+// Drags the brush over these patches of the notebook's map.
+pub fn paint(tab: BrowserTab, path: Str) {
+  for i, name in path.words().list() {
+    tab.point_at(css(map), center(name).x, center(name).y)
+    if i == 0 { tab.pointer_down() }
+  }
+
+  tab.pointer_up()
+}
+
+// The names of the patches that match a selector, such as "#map .ticklish".
+pub fn patches_in(tab: BrowserTab, selector: Str) -> Text {
+  tab.texts(css("{selector} .name")).join(" ")
+}

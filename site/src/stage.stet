@@ -6,7 +6,7 @@ import ./rules/skin { Patch }
 import ./scene/layout { Point }
 import ./scene/motion { Motion }
 import ./scene/picture
-import ./scene/scene { Scene }
+import ./scene/scene { Scene, Study }
 
 live scene = Scene {
   look: game.monster.look,
@@ -14,6 +14,7 @@ live scene = Scene {
   touches: game.bench.trial.touches,
   held: game.bench.held_patch(),
   cursor: cursor.patch,
+  study: Study { tuft: game.chosen_tuft, map: game.sketch.map, marks: game.marks },
 }
 
 // The pointer that's pressing the arm. A second finger is ignored until the first has lifted.

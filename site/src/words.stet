@@ -1,4 +1,5 @@
 // Trials and patterns, put into sentences.
+import ./rules/bench { Sweep }
 import ./rules/monster { Pattern, tuft_names }
 import ./rules/skin
 import ./rules/trial { Trial }
@@ -31,4 +32,11 @@ pub fn outcome(trial: Trial, pattern: Pattern) -> Text {
   }
 
   "With {touches_in(trial)}, {reaction}."
+}
+
+// Says what the marks on a map mean.
+pub fn sweep_legend(sweep: Sweep, name: Str) -> Text {
+  others = sweep.fixed.touches.map(touch => skin.name_of(touch.patch))
+  company = if others.is_empty() { "alone" } else { "plus {listed(others)}" }
+  "▲ {name} stood up, or • lay flat, for {sweep.tool.noun} there, {company}."
 }

@@ -38,3 +38,8 @@ pub fn root_of(tuft: Int, count: Int) -> Point {
   spacing = min(160.0, 480.0 / F64(max(count - 1, 1)))
   Point { x: 585.0 + spacing * (F64(tuft) - F64(count - 1) / 2.0), y: 272.0 }
 }
+
+// The mark for a patch where a tuft stood up.
+pub fn triangle(center: Point) -> List<Point> {
+  List.filled_by(3, corner => center + polar((F64(corner) + 0.25) * tau / 3.0, 17.0))
+}

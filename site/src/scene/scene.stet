@@ -1,6 +1,17 @@
 // All that the picture shows at one moment.
 import ../rules/monster { Look, Pattern }
+import ../rules/nerve { Field }
 import ../rules/skin { Patch }
 import ../rules/trial { Touch }
 
-pub data Scene { look: Look, standing: Pattern, touches: List<Touch>, held: Patch?, cursor: Patch? }
+pub data Scene {
+  look: Look,
+  standing: Pattern,
+  touches: List<Touch>,
+  held: Patch?,
+  cursor: Patch?,
+  study: Study,
+}
+
+// The tuft that's being mapped. Each mark says whether it stood up for a touch on that patch.
+pub data Study { tuft: Int, map: Field, marks: List<(Patch, Bool)> }

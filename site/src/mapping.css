@@ -1,0 +1,31 @@
+.advice { font-size: 0.92rem; line-height: 1.35 }
+
+.tufts { gap: 0; margin: 0 }
+.tufts :global([role="tab"]) { flex: 1; gap: 4px; justify-content: center; padding-inline: 2px; font-size: 0.88rem }
+
+.sheet { display: grid; gap: 10px }
+
+svg { display: block; width: 100%; cursor: crosshair; touch-action: none; user-select: none }
+
+/* Room is kept for two lines, so that the brushes don't move as the words change. */
+.legend { min-height: 2.6em; color: #5d4f78; font-size: 0.82rem; line-height: 1.3 }
+
+.brushes { display: grid; grid-template-columns: repeat(3, auto); gap: 6px }
+.brushes button { gap: 6px; padding-inline: 6px; border: 2px solid #e3cfa9; background: white }
+.brushes [aria-pressed="true"] { border-color: var(--ink); background: var(--gold); color: var(--ink) }
+
+.swatch {
+  display: grid;
+  place-items: center;
+  width: 24px;
+  height: 27px;
+  clip-path: polygon(50% 0, 100% 25%, 100% 75%, 50% 100%, 0 75%, 0 25%);
+  background: #e9d8b6;
+  font-size: 0.72rem;
+  font-weight: 700;
+}
+
+.swatch.ticklish { background: var(--tuft) }
+.swatch.calming { background: #8b86b8 }
+
+.taste { grid-template-columns: auto minmax(0, 1fr); align-items: center; gap: 8px }

@@ -1,0 +1,124 @@
+// The notebook's page for painting one tuft's zones.
+import widgets/tabs
+import ./cursor
+import ./game
+import ./honeycomb { Honeycomb }
+import ./rules/monster { tuft_names }
+import ./rules/nerve { Taste, Zone }
+import ./rules/skin
+import ./scene/tufts { tuft_colors }
+import ./words
+
+var brush = Zone.ticklish
+
+// The pointer that's painting.
+var painting: Int? = none
+
+table brush_label(zone: Zone) -> Str {
+  :ticklish => "Ticklish"
+  :calming  => "Calming"
+  :plain    => "Erase"
+}
+
+table taste_label(taste: Taste) -> Str {
+  :anything    => "Any touch"
+  :strokes_out => "Only strokes to the hand →"
+  :strokes_in  => "Only strokes to the shoulder ←"
+}
+
+fn pointer_down(event: PointerEvent) {
+  if event.button != 0 or @painting is not none { return }
+  @painting = event.id
+  pointer_move(event)
+}
+
+fn pointer_move(event: PointerEvent) {
+  cursor.point_at(honeycomb.patch_under(event))
+  if @painting == event.id and cursor.patch is some(patch) { game.paint(patch, @brush) }
+}
+
+fn pointer_up(event: PointerEvent) {
+  if @painting == event.id { @painting = none }
+}
+
+fn key_down(event: KeyEvent) {
+  if event.ctrl or event.meta or event.alt { return }
+  if event.key is " " | "Enter" {
+    game.paint(cursor.current(), @brush)
+  } else if not cursor.step(event.key) {
+    return
+  }
+
+  event.prevent_default()
+}
+
+pub view Mapping() {
+  name = tuft_names[game.chosen_tuft]
+
+  <h2>"Map {game.monster.name}'s tufts"</h2>
+  <p class="advice">{game.monster.advice}</p>
+  <tabs.Tabs
+    id="tufts"
+    class="tufts"
+    aria-label="Tufts"
+    items={List.filled_by(game.monster.tufts.size, tuft => Int(tuft))}
+    selected={game.chosen_tuft}
+    on.select={game.choose_tuft(value)}
+  >
+    view label(tuft) {
+      <span class="dot" style.--tuft={tuft_colors[tuft]}></span>
+      {tuft_names[tuft]}
+    }
+  </tabs.Tabs>
+  <tabs.Panel id="tufts">
+    <div class="sheet" style.--tuft={tuft_colors[game.chosen_tuft]}>
+      <p id="threshold">
+        "{name} rises at "
+        <strong>{game.monster.tufts[game.chosen_tuft].threshold}</strong>
+        " or more."
+      </p>
+      <Map name={name}/>
+      <p id="legend" class="legend">{words.sweep_legend(game.bench.sweep, name)}</p>
+      <Brushes/>
+      <label class="taste">
+        "{name} answers to"
+        <select value={game.sketch.map.taste} on.change={game.mark_taste(value)}>
+          for taste in Taste.all { <option value={taste.name}>{taste_label(taste)}</option> }
+        </select>
+      </label>
+    </div>
+  </tabs.Panel>
+}
+
+view Map(name: Str) {
+  <svg
+    id="map"
+    viewBox={honeycomb.view_box}
+    role="application"
+    tabindex="0"
+    aria-label="{name}'s map"
+    aria-description="Arrow keys choose a patch, and Space paints it."
+    on.pointerdown={pointer_down(event)}
+    on.pointermove={pointer_move(event)}
+    on.pointerup={pointer_up(event)}
+    on.pointercancel={pointer_up(event)}
+    on.pointerleave={cursor.point_at(none)}
+    on.keydown={key_down(event)}
+  >
+    <Honeycomb map={game.sketch.map} marks={game.marks}/>
+  </svg>
+  <p class="sr-only" aria-live="polite">
+    if cursor.patch is some(patch) { "{skin.name_of(patch)}, {game.sketch.map.zones[patch].name}" }
+  </p>
+}
+
+view Brushes() {
+  <div class="brushes" role="group" aria-label="Brushes">
+    for zone in [Zone.ticklish, :calming, :plain] {
+      <button aria-pressed={@brush == zone} on.click={@brush = zone}>
+        <span class="swatch {zone.name}" aria-hidden="true">{honeycomb.worth_text(zone)}</span>
+        {brush_label(zone)}
+      </button>
+    }
+  </div>
+}
