@@ -11,7 +11,7 @@
   --gold: #ffd166;
 }
 
-body { background: #180f33 }
+html, body { background: #180f33 }
 
 .page {
   max-width: 1440px;
@@ -20,7 +20,7 @@ body { background: #180f33 }
   background: none;
 }
 
-.lab { display: grid; gap: 10px; align-content: start }
+.lab { container-type: inline-size; display: grid; gap: 10px; align-content: start }
 
 .page > main {
   display: grid;
@@ -50,4 +50,38 @@ body { background: #180f33 }
   border: 2px solid var(--ink);
   border-radius: 50%;
   background: var(--tuft);
+}
+
+/* The one button that moves the game on. */
+.go { min-height: 46px; border: 0; background: var(--ink); color: white; font-size: 1.02rem; font-weight: 700 }
+.go:hover:enabled { background: #4a2f7d }
+
+.theater { position: relative }
+
+.speech {
+  position: absolute;
+  top: 3%;
+  right: 2.5%;
+  left: 31%;
+  width: fit-content;
+  margin: 0;
+  padding: 0.6em 1em;
+  border-radius: 18px;
+  background: var(--paper);
+  color: var(--ink);
+  font-size: clamp(0.85rem, 2cqw, 1.2rem);
+  font-weight: 700;
+  line-height: 1.3;
+  pointer-events: none;
+}
+
+.speech::before {
+  content: "";
+  position: absolute;
+  bottom: -8px;
+  left: -14px;
+  width: 40px;
+  height: 30px;
+  background: inherit;
+  clip-path: polygon(40% 0, 100% 70%, 0 100%);
 }

@@ -61,3 +61,5 @@ pub fn paint(tab: BrowserTab, path: Str) {
 pub fn patches_in(tab: BrowserTab, selector: Str) -> Text {
   tab.texts(css("{selector} .name")).join(" ")
 }
+
+pub fn speech(tab: BrowserTab) -> Text { text_of(tab, ".speech") }

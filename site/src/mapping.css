@@ -6,6 +6,7 @@
 .sheet { display: grid; gap: 10px }
 
 svg { display: block; width: 100%; cursor: crosshair; touch-action: none; user-select: none }
+svg:focus:not(:focus-visible) { outline: none }
 
 /* Room is kept for two lines, so that the brushes don't move as the words change. */
 .legend { min-height: 2.6em; color: #5d4f78; font-size: 0.82rem; line-height: 1.3 }
@@ -28,4 +29,9 @@ svg { display: block; width: 100%; cursor: crosshair; touch-action: none; user-s
 .swatch.ticklish { background: var(--tuft) }
 .swatch.calming { background: #8b86b8 }
 
-.taste { grid-template-columns: auto minmax(0, 1fr); align-items: center; gap: 8px }
+.taste { gap: 4px }
+
+.dot.done { position: relative; background: var(--ink) }
+.dot.done::after { content: "✓" / ""; position: absolute; inset: -2px; color: var(--tuft); font-size: 11px; line-height: 14px }
+
+.confirmed { padding: 10px 14px; border-radius: 14px; background: #e2f5d3; line-height: 1.35 }

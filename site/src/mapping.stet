@@ -66,8 +66,10 @@ pub view Mapping() {
     on.select={game.choose_tuft(value)}
   >
     view label(tuft) {
-      <span class="dot" style.--tuft={tuft_colors[tuft]}></span>
+      is_done = game.visit.sketch(tuft).is_confirmed
+      <span class="dot" class.done={is_done} style.--tuft={tuft_colors[tuft]}></span>
       {tuft_names[tuft]}
+      if is_done { <span class="sr-only">"(mapped)"</span> }
     }
   </tabs.Tabs>
   <tabs.Panel id="tufts">
@@ -79,13 +81,18 @@ pub view Mapping() {
       </p>
       <Map name={name}/>
       <p id="legend" class="legend">{words.sweep_legend(game.bench.sweep, name)}</p>
-      <Brushes/>
-      <label class="taste">
-        "{name} answers to"
-        <select value={game.sketch.map.taste} on.change={game.mark_taste(value)}>
-          for taste in Taste.all { <option value={taste.name}>{taste_label(taste)}</option> }
-        </select>
-      </label>
+      if game.sketch.is_confirmed {
+        <Confirmed name={name}/>
+      } else {
+        <Brushes/><TasteField name={name}/>
+      }
+      <button
+        class="go"
+        disabled={game.sketch.map.patches_in(:ticklish).is_empty()}
+        on.click={if game.sketch.is_confirmed { game.open_next_map() } else { game.check_map() }}
+      >
+        if game.sketch.is_confirmed { "Next tuft" } else { "Check {name}'s map" }
+      </button>
     </div>
   </tabs.Panel>
 }
@@ -120,5 +127,23 @@ view Brushes() {
         {brush_label(zone)}
       </button>
     }
+  </div>
+}
+
+view TasteField(name: Str) {
+  <label class="taste">
+    "{name} answers to"
+    <select value={game.sketch.map.taste} on.change={game.mark_taste(value)}>
+      for taste in Taste.all { <option value={taste.name}>{taste_label(taste)}</option> }
+    </select>
+  </label>
+}
+
+// The sums stay hidden until the map is right, since they would give it away.
+view Confirmed(name: Str) {
+  <div class="confirmed">
+    <strong>"This map is right."</strong>
+    <p>"{name} feels this now:"</p>
+    <p id="working">{words.working(game.monster.tufts[game.chosen_tuft], game.bench.trial)}</p>
   </div>
 }

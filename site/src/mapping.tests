@@ -1,6 +1,8 @@
 // Pip's Cherry is ticklish at C2, D2 and D3, and Mango at D2, E2, E3 and F2.
 import test_tabs { css, role, wait }
-import ./helpers { center, color_at, drag, map, open_game, paint, patches_in, tap_each, text_of }
+import ./helpers {
+  center, color_at, drag, map, open_game, paint, outcome, patches_in, speech, tap_each, text_of,
+}
 
 with test_tabs
 
@@ -9,7 +11,7 @@ test "a sweep is noted for every tuft, on the map and on the arm" {
   drag(tab, "B2 C2 D2 E2 F2 G2")
   expect patches_in(tab, "#map .rose") == "C2 D2" and patches_in(tab, "#map .lay") == "B2 E2 F2 G2"
   expect patches_in(tab, "#map .touched") == "G2"
-  expect text_of(tab, "#legend") == "▲ Cherry stood up, or • lay flat, for a feather there, alone."
+  expect text_of(tab, "#legend") == "Marks for a feather, alone: ▲ Cherry stood up, • it lay flat."
   wait(200ms)
   expect color_at(tab, center("C2")) == "#ff5d7a" and color_at(tab, center("E2")) != "#ff5d7a"
   tab.click(role(:tab, "Mango"))
@@ -23,7 +25,7 @@ test "a second touch starts a sweep of its own" {
   drag(tab, "D1 D2 D3")
   expect patches_in(tab, "#map .rose") == "D1" and patches_in(tab, "#map .lay") == "D2 D3"
   expect text_of(tab, "#legend")
-    == "▲ Cherry stood up, or • lay flat, for an ice cube there, plus C2."
+    == "Marks for an ice cube, plus C2: ▲ Cherry stood up, • it lay flat."
 }
 
 test "each tuft keeps its own paint, which shows on the arm" {
@@ -50,4 +52,42 @@ test "the keyboard can paint" {
   tab.focus(css(map))
   for key in ["right", "space", "down", "enter", "down"] { tab.press(key) }
   expect patches_in(tab, "#map .ticklish") == "B1 B2"
+}
+
+test "a map can't be checked until it has a ticklish spot" {
+  tab = open_game()
+  expect tab.is_disabled("Check Cherry's map")
+  paint(tab, "A1")
+  expect tab.is_enabled("Check Cherry's map")
+}
+
+test "the monster answers a wrong map by showing a trial that goes the other way" {
+  tab = open_game()
+  paint(tab, "C2 D2")
+  tab.click("Check Cherry's map")
+  expect speech(tab)
+    == "Ooh! Your map says Cherry lies flat for a feather on D3. But look, it's up!"
+  expect outcome(tab) == "With a feather on D3, Cherry stands up."
+  paint(tab, "D3 E3")
+  tab.click("Check Cherry's map")
+  expect speech(tab)
+    == "Hmm. Your map says Cherry stands up for a feather on E3. But look, it's flat!"
+  expect outcome(tab) == "With a feather on E3, Mango stands up."
+  expect tab.count(css("#working")) == 0
+}
+
+test "a right map is locked, and shows the tuft's sums" {
+  tab = open_game()
+  paint(tab, "C2 D2 D3")
+  tab.click("Check Cherry's map")
+  expect speech(tab) == "Yes! That's exactly how Cherry feels."
+  paint(tab, "A1")
+  expect patches_in(tab, "#map .ticklish") == "C2 D2 D3"
+  tap_each(tab, "C2")
+  tab.click("Ice cube")
+  tap_each(tab, "D2 D3")
+  expect text_of(tab, "#working") == "2 excitement − 4 calming = −2"
+  tab.click("Next tuft")
+  expect text_of(tab, "#threshold") == "Mango rises at 2 or more."
+  expect tab.texts(role(:tab)) == ["Cherry (mapped)", "Mango"]
 }

@@ -1,6 +1,8 @@
 // Pip's Cherry is ticklish at C2, D2 and D3, and Mango at D2, E2, E3 and F2.
 import test_tabs { BrowserTab, css, wait }
-import ./helpers { arm, center, color_at, drag, on_arm, open_game, outcome, tap_each, text_of }
+import ./helpers {
+  arm, center, color_at, drag, on_arm, open_game, outcome, speech, tap_each, text_of,
+}
 
 with test_tabs
 
@@ -44,13 +46,13 @@ test "each tool puts down its own touch, and there's no room for a fourth" {
   }
 
   tap_each(tab, "F2")
-  expect text_of(tab, ".count") == "3 of 3"
+  expect text_of(tab, ".count") == "3 of 3" and speech(tab).starts_with("Three at once")
   expect outcome(tab)
     == "With an ice cube on E2, a stroke to the hand on D2 and a stroke to the shoulder on H4, Cherry stands up."
   wait(200ms)
   expect color_at(tab, center("E2")) == "#d6f4ff"
   tap_each(tab, "E2")
-  expect text_of(tab, ".count") == "2 of 3"
+  expect text_of(tab, ".count") == "2 of 3" and speech(tab).starts_with("Why am I")
   tab.click("Clear the arm")
   expect outcome(tab) == "The skin is at rest."
 }

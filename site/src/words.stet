@@ -1,6 +1,7 @@
 // Trials and patterns, put into sentences.
 import ./rules/bench { Sweep }
 import ./rules/monster { Pattern, tuft_names }
+import ./rules/nerve { Tuft }
 import ./rules/skin
 import ./rules/trial { Trial }
 
@@ -38,5 +39,12 @@ pub fn outcome(trial: Trial, pattern: Pattern) -> Text {
 pub fn sweep_legend(sweep: Sweep, name: Str) -> Text {
   others = sweep.fixed.touches.map(touch => skin.name_of(touch.patch))
   company = if others.is_empty() { "alone" } else { "plus {listed(others)}" }
-  "▲ {name} stood up, or • lay flat, for {sweep.tool.noun} there, {company}."
+  "Marks for {sweep.tool.noun}, {company}: ▲ {name} stood up, • it lay flat."
+}
+
+pub fn working(tuft: Tuft, trial: Trial) -> Text {
+  feeling = tuft.field.feeling(trial)
+  total = feeling.excitement - feeling.calming
+  sign = if total < 0 { "−" } else { "" }
+  "{feeling.excitement} excitement − {feeling.calming} calming = {sign}{total.abs()}"
 }
