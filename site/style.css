@@ -41,6 +41,12 @@ html, body { background: #180f33 }
 .notebook :is(h2, h3, p) { margin: 0 }
 .notebook h2 { font-size: 1.25rem }
 
+.advice { font-size: 0.92rem; line-height: 1.35 }
+
+.actions { display: flex; gap: 8px }
+.actions > * { min-height: 46px }
+.actions .go { flex: 1 }
+
 /* A dot in a tuft's color, which comes from --tuft. */
 .dot {
   display: inline-block;

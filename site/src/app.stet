@@ -1,8 +1,10 @@
+import ./atlas { Atlas }
 import ./game
 import ./mapping { Mapping }
 import ./remarks
 import ./stage { Stage }
 import ./tray { Tray }
+import ./wishing { Wishing }
 
 view Page() {
   <div class="page dark">
@@ -10,12 +12,20 @@ view Page() {
     <main>
       <section class="lab">
         <div class="theater">
-          <p class="speech" role="status">{remarks.speech(game.monster, game.remark)}</p>
+          <p class="speech" role="status">
+            {remarks.speech(game.monster, game.phase, game.wished, game.remark)}
+          </p>
           <Stage/>
         </div>
         <Tray/>
       </section>
-      <aside class="notebook light" aria-label="Notebook"><Mapping/></aside>
+      <aside class="notebook light" aria-label="Notebook">
+        match game.phase {
+          :mapping => <Mapping/>
+          :wishing => <Wishing/>
+          :finished => <Atlas/>
+        }
+      </aside>
     </main>
   </div>
 }

@@ -8,6 +8,8 @@ import ./rules/trial { Tool, Trial }
 import ./rules/visit { Visit }
 import ./rules/visitors
 
+pub data Attempt { wish: Int, is_granted: Bool }
+
 pub live monster = visitors.monster_numbered(0)
 
 pub var bench = Bench()
@@ -17,25 +19,44 @@ pub var visit = Visit {}
 // The tuft whose map is open in the notebook.
 pub var chosen_tuft = 0
 
+// The try at a wish that the touches on the arm have had, if any.
+pub var attempt: Attempt? = none
+
 // What the monster has to say about the last thing that happened, if anything.
 pub var remark: Remark? = none
 
+pub live phase = @visit.phase(@monster)
 pub live sketch = @visit.sketch(@chosen_tuft)
 
 // Whether the chosen tuft stood up, at each patch that the sweep has been over.
 pub live marks =
-  @bench.swept().map(((patch, trial)) => { (patch, @monster.tufts[@chosen_tuft].rises(trial)) })
+  @bench.swept().map(((patch, trial)) => (patch, @monster.tufts[@chosen_tuft].rises(trial)))
 
-pub live standing = pattern_from(@monster.tufts, @bench.trial)
+// For a wish, the touches are held above the skin until the player says so.
+pub live is_hovering = @phase == :wishing and @attempt is none
+pub live felt = if @is_hovering { Trial() } else { @bench.trial }
+pub live standing = pattern_from(@monster.tufts, @felt)
+
+// A wish that has been granted stays in view until the player moves on.
+pub live wish_number = @attempt?.wish else @visit.wishes_granted
+
+pub live wished = if @phase == :wishing {
+  @monster.wishes.get(@wish_number).map(wish => wish.pattern(@monster.tufts))
+} else {
+  none
+}
 
 pub fn choose_tool(choice: Tool) { @tool = choice }
 
 pub fn press(patch: Patch) {
   if not @bench.press(patch, @tool) {
     @remark = :no_room
-  } else if @remark == :no_room {
-    @remark = none
+    return
   }
+
+  // The evidence against a map stays up while the player looks into it.
+  if @remark is not some(:surprised(_, _)) { @remark = none }
+  @attempt = none
 }
 
 pub fn drag_to(patch: Patch) { @bench.drag_to(patch) }
@@ -44,9 +65,12 @@ pub fn release() { @bench.release() }
 
 pub fn cancel_press() { @bench.cancel() }
 
-pub fn clear_arm() {
-  @bench.lay_out(Trial(), @tool)
-  @remark = none
+pub fn clear_arm() { lay_out(Trial(), none) }
+
+fn lay_out(trial: Trial, comment: Remark?) {
+  @bench.lay_out(trial, @tool)
+  @attempt = none
+  @remark = comment
 }
 
 pub fn choose_tuft(tuft: Int) {
@@ -62,13 +86,35 @@ pub fn mark_taste(taste: Taste) { @visit.mark_taste(@chosen_tuft, taste) }
 pub fn check_map() {
   tuft = @chosen_tuft
   if @visit.check_map(@monster, tuft) is some(evidence) {
-    @bench.lay_out(evidence, @tool)
-    @remark = :surprised(tuft, evidence)
-  } else {
+    lay_out(evidence, :surprised(tuft, evidence))
+  } else if @phase == :mapping {
     @remark = :mapped(tuft)
+  } else {
+    lay_out(Trial(), :all_mapped)
   }
 }
 
 pub fn open_next_map() {
   if @visit.next_unmapped(@monster) is some(tuft) { choose_tuft(tuft) }
+}
+
+pub fn tickle() {
+  pattern = @wished else return
+  wish = @wish_number
+  @bench.cancel()
+  is_granted = @visit.try_wish(@monster, @bench.trial)
+  @attempt = Attempt { wish, is_granted }
+  @remark = if @phase == :finished {
+    none
+  } else if is_granted {
+    :granted
+  } else {
+    :missed(pattern, @standing)
+  }
+}
+
+pub fn give_hint() {
+  wish = @monster.wishes.get(@wish_number) else return
+  hint = wish.hint_after(@bench.trial)
+  lay_out(hint, :hinted(hint == wish.example))
 }

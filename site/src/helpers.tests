@@ -63,3 +63,17 @@ pub fn patches_in(tab: BrowserTab, selector: Str) -> Text {
 }
 
 pub fn speech(tab: BrowserTab) -> Text { text_of(tab, ".speech") }
+
+// Pip's Cherry is ticklish at C2, D2 and D3, and Mango at D2, E2, E3 and F2.
+pub fn map_pip(tab: BrowserTab) {
+  paint(tab, "C2 D2 D3")
+  tab.click("Check Cherry's map")
+  tab.click("Next tuft")
+  paint(tab, "D2 E3 E2 F2")
+  tab.click("Check Mango's map")
+}
+
+pub fn tickle(tab: BrowserTab, names: Str) {
+  tap_each(tab, names)
+  tab.click("Tickle!")
+}

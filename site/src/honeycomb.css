@@ -10,3 +10,6 @@ text { fill: var(--ink); font-weight: 700; text-anchor: middle }
 .touch { fill: none; stroke: var(--ink); stroke-width: 4; stroke-dasharray: 9 7 }
 .rose .mark { fill: var(--tuft); stroke: var(--ink); stroke-width: 4; stroke-linejoin: round }
 .lay .mark { fill: var(--ink); opacity: 0.6 }
+
+.tiny text { display: none }
+.tiny .touch { fill: white; r: 20px; stroke-width: 9; stroke-dasharray: none }

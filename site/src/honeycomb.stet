@@ -25,7 +25,7 @@ pub table worth_text(zone: Zone) -> Str {
 }
 
 // This goes inside an <svg> that has the view box above.
-pub view Honeycomb(map: Field, marks: [(Patch, Bool)]) {
+pub view Honeycomb(map: Field, marks: [(Patch, Bool)], is_small: Bool = false) {
   for patch in skin.patches {
     center = center_of(patch)
     zone = map.zones[patch]
@@ -33,6 +33,7 @@ pub view Honeycomb(map: Field, marks: [(Patch, Bool)]) {
     did_rise = marks.first_where(mark => mark.0 == patch).map(mark => mark.1)
     <g
       class="patch {zone.name}"
+      class.tiny={is_small}
       class.touched={is_touched}
       class.rose={did_rise == true}
       class.lay={did_rise == false}

@@ -1,5 +1,3 @@
-.advice { font-size: 0.92rem; line-height: 1.35 }
-
 .tufts { gap: 0; margin: 0 }
 .tufts :global([role="tab"]) { flex: 1; gap: 4px; justify-content: center; padding-inline: 2px; font-size: 0.88rem }
 

@@ -14,7 +14,13 @@ live scene = Scene {
   touches: game.bench.trial.touches,
   held: game.bench.held_patch(),
   cursor: cursor.patch,
-  study: Study { tuft: game.chosen_tuft, map: game.sketch.map, marks: game.marks },
+  is_hovering: game.is_hovering,
+  wished: game.wished,
+  notes: if game.phase == :mapping {
+    :study(Study { tuft: game.chosen_tuft, map: game.sketch.map, marks: game.marks })
+  } else {
+    :atlas(game.monster.tufts.map(tuft => tuft.field))
+  },
 }
 
 // The pointer that's pressing the arm. A second finger is ignored until the first has lifted.

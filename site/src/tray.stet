@@ -33,7 +33,13 @@ pub view Tray() {
     </div>
     <div class="readout">
       <span class="count">"{count} of {max_touches}"</span>
-      <p id="outcome" role="status">{words.outcome(game.bench.trial, game.standing)}</p>
+      <p id="outcome" role="status">
+        if game.is_hovering and count > 0 {
+          "Ready to tickle with {words.touches_in(game.bench.trial)}."
+        } else {
+          {words.outcome(game.felt, game.standing)}
+        }
+      </p>
       <button class="small" disabled={count == 0} on.click={game.clear_arm()}>
         "Clear the arm"
       </button>

@@ -1,7 +1,7 @@
 // Trials and patterns, put into sentences.
 import ./rules/bench { Sweep }
 import ./rules/monster { Pattern, tuft_names }
-import ./rules/nerve { Tuft }
+import ./rules/nerve { Field, Tuft }
 import ./rules/skin
 import ./rules/trial { Trial }
 
@@ -47,4 +47,11 @@ pub fn working(tuft: Tuft, trial: Trial) -> Text {
   total = feeling.excitement - feeling.calming
   sign = if total < 0 { "−" } else { "" }
   "{feeling.excitement} excitement − {feeling.calming} calming = {sign}{total.abs()}"
+}
+
+pub fn zones_of(field: Field, name: Str) -> Text {
+  ticklish = listed(field.patches_in(:ticklish).map(skin.name_of))
+  calming = listed(field.patches_in(:calming).map(skin.name_of))
+  "{name} is ticklish at {ticklish}"
+    + if calming.is_empty() { "." } else { ", and calmed at {calming}." }
 }

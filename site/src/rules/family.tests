@@ -22,3 +22,10 @@ test "a tuft too many or too few doesn't" {
   expect not pip().wishes[0].is_granted_by(pip().tufts, written(feathers: "D2"))
   expect not pip().wishes[1].is_granted_by(pip().tufts, written(feathers: "E2"))
 }
+
+test "each hint adds one touch of the example, and clears away any others" {
+  wish = bramble().wishes[2]
+  expect wish.hint_after(written(ice: "A1")) == written(feathers: "C2")
+  expect wish.hint_after(written(feathers: "C2 H4")) == written(feathers: "C2 E2")
+  expect wish.hint_after(wish.example) == wish.example
+}

@@ -44,6 +44,17 @@ pub fn Wish.is_granted_by(self, tufts: [Tuft], trial: Trial) -> Bool {
   pattern_from(tufts, trial) == @pattern(tufts)
 }
 
+// The touches of the example, up to the first that the player doesn't have on the arm yet.
+pub fn Wish.hint_after(self, trial: Trial) -> Trial {
+  var hint = Trial()
+  for touch in @example.touches {
+    hint = hint.plus(touch)
+    if not trial.touches.has(touch) { break }
+  }
+
+  hint
+}
+
 pub proof fn every_wish_can_be_granted(wish: Wish, tufts: [Tuft]) {
   claim wish.is_granted_by(tufts, wish.example)
 }

@@ -43,3 +43,8 @@ pub fn root_of(tuft: Int, count: Int) -> Point {
 pub fn triangle(center: Point) -> List<Point> {
   List.filled_by(3, corner => center + polar((F64(corner) + 0.25) * tau / 3.0, 17.0))
 }
+
+pub fn badge_center(patch: Patch, tuft: Int, count: Int) -> Point {
+  corners_from_top = F64(tuft) - F64(count - 1) / 2.0
+  center_of(patch) + polar((corners_from_top - 1.5) * tau / 6.0, 26.0)
+}

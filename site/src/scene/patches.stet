@@ -1,5 +1,6 @@
 // The honeycomb of skin on the arm, with the player's paint and notes on it.
 import browser
+import ../rules/nerve { Field }
 import ../rules/skin { Patch }
 import ./body { fur_color }
 import ./layout { Point, center_of, hexagon, patch_radius }
@@ -13,9 +14,9 @@ const calming_color = "#8b86b8"
 pub fn draw_patches(pen: Pen, scene: Scene) {
   draw_backing(pen, fur_color(scene.look, 38), 26.0)
   draw_backing(pen, "#efc9ae", 16.0)
-  for patch in skin.patches { draw_patch(pen, patch, paint_on(scene.study, patch)) }
-  for (patch, did_rise) in scene.study.marks {
-    draw_mark(pen, center_of(patch), did_rise, tuft_colors[scene.study.tuft])
+  match scene.notes {
+    :study(study) => draw_study(pen, study)
+    :atlas(maps) => draw_atlas(pen, maps)
   }
 
   if scene.cursor is some(patch) {
@@ -29,6 +30,43 @@ fn draw_backing(pen: Pen, color: Str, margin: F64) {
     shapes.polygon(pen, hexagon(center_of(patch), patch_radius - 4.0))
     shapes.stroke(pen, color, margin)
   }
+}
+
+fn draw_study(pen: Pen, study: Study) {
+  for patch in skin.patches { draw_patch(pen, patch, paint_on(study, patch)) }
+  for (patch, did_rise) in study.marks {
+    draw_mark(pen, center_of(patch), did_rise, tuft_colors[study.tuft])
+  }
+}
+
+// Each tuft has a corner of every patch, for a badge that says what the patch does to it.
+fn draw_atlas(pen: Pen, maps: [Field]) {
+  for patch in skin.patches {
+    draw_patch(pen, patch, skin_color)
+    for tuft, map in maps {
+      center = layout.badge_center(patch, tuft, maps.size)
+      match map.zones[patch] {
+        :plain => {}
+        :ticklish => draw_plus_badge(pen, center, tuft_colors[tuft])
+        :calming => draw_minus_badge(pen, center, tuft_colors[tuft])
+      }
+    }
+  }
+}
+
+fn draw_plus_badge(pen: Pen, center: Point, color: Str) {
+  shapes.circle(pen, center, 11.5)
+  shapes.fill_inked(pen, color, width: 2.0)
+  for arm in [Point { x: 5.0 }, Point { y: 5.0 }] {
+    shapes.line(pen, center - arm, center + arm)
+    shapes.stroke(pen, ink, 2.5)
+  }
+}
+
+fn draw_minus_badge(pen: Pen, center: Point, color: Str) {
+  shapes.line(pen, center - Point { x: 6.0 }, center + Point { x: 6.0 })
+  shapes.stroke(pen, ink, 10.0)
+  shapes.stroke(pen, color, 6.0)
 }
 
 fn paint_on(study: Study, patch: Patch) -> Text {

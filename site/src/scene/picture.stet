@@ -29,6 +29,10 @@ pub fn draw(pen: Pen, scene: Scene, motion: Motion) {
 fn draw_tufts(pen: Pen, scene: Scene, motion: Motion) {
   for tuft in 0..scene.standing.size {
     root = layout.root_of(tuft, scene.standing.size)
+    if scene.wished?.get(tuft) == true and not scene.standing[tuft] {
+      tufts.draw_ghost(pen, tuft, root)
+    }
+
     tufts.draw_tuft(pen, tuft, root, motion.lift(tuft), motion.seconds)
     tufts.draw_name_tag(pen, tuft, root)
   }
@@ -37,7 +41,13 @@ fn draw_tufts(pen: Pen, scene: Scene, motion: Motion) {
 fn draw_touches(pen: Pen, scene: Scene, seconds: F64) {
   for touch in scene.touches {
     scale = if scene.held == touch.patch { 1.2 } else { 1.0 }
-    center = layout.center_of(touch.patch)
+    var center = layout.center_of(touch.patch)
+    if scene.is_hovering {
+      shapes.oval(pen, center.x, center.y + 14.0, 22.0, 7.0)
+      shapes.fill(pen, "#2a1a4540")
+      center.y -= 16.0 + 3.0 * (seconds * 3.0).sin()
+    }
+
     shapes.placed(pen, center, () => touches.draw_tool(pen, touch.tool, seconds), scale: scale)
   }
 }

@@ -10,8 +10,13 @@ pub data Scene {
   touches: List<Touch>,
   held: Patch?,
   cursor: Patch?,
-  study: Study,
+  is_hovering: Bool,
+  wished: Pattern?,
+  notes: Notes,
 }
+
+// What's drawn on the skin: one tuft's map while it's being painted, and later all of the maps.
+pub type Notes = study(Study) | atlas(List<Field>)
 
 // The tuft that's being mapped. Each mark says whether it stood up for a touch on that patch.
 pub data Study { tuft: Int, map: Field, marks: List<(Patch, Bool)> }

@@ -20,6 +20,19 @@ pub fn draw_tuft(pen: Pen, tuft: Int, root: Point, lift: F64, seconds: F64) {
   }
 }
 
+// The outline of a tuft where it would stand, for one that's wished for.
+pub fn draw_ghost(pen: Pen, tuft: Int, root: Point) {
+  pen.save()
+  pen.set_line_dash([5.0, 7.0])
+  for (place, length) in strands {
+    trace_strand(pen, root, place, length, 1.0, 0.0)
+    shapes.fill(pen, "{tuft_colors[tuft]}22")
+    shapes.stroke(pen, tuft_colors[tuft], 2.5)
+  }
+
+  pen.restore()
+}
+
 fn trace_strand(pen: Pen, root: Point, place: F64, length: F64, lift: F64, shiver: F64) {
   lean = blend(1.3 + 0.07 * place, 0.24 * place, lift) + shiver
   curl = blend(0.42, -0.06 * place, lift)

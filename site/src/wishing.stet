@@ -1,0 +1,28 @@
+// The notebook's page for granting wishes.
+import ./atlas { Atlas }
+import ./game
+
+pub view Wishing() {
+  is_granted = game.attempt?.is_granted else false
+  can_tickle = game.is_hovering and not game.bench.trial.touches.is_empty()
+
+  <h2>"Wish {game.wish_number + 1} of {game.monster.wishes.size}"</h2>
+  <p class="advice">
+    "Plan with your maps. {game.monster.name} feels nothing until you press Tickle."
+  </p>
+  <Atlas/>
+  <div class="actions">
+    if game.visit.had_missed_wish and not is_granted {
+      <button on.click={game.give_hint()}>"Hint"</button>
+    }
+    <button
+      class="go"
+      disabled={not is_granted and not can_tickle}
+      on.click={
+        if not is_granted { game.tickle() } else if event.click_count < 2 { game.clear_arm() }
+      }
+    >
+      if is_granted { "Next wish" } else { "Tickle!" }
+    </button>
+  </div>
+}
