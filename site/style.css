@@ -20,6 +20,9 @@ html, body { background: #180f33 }
   background: none;
 }
 
+.page > header { display: flex; flex-wrap: wrap; align-items: center; gap: 4px 16px; padding: 8px 0 }
+.page h1 { flex: 1; margin: 0; color: var(--gold); font-size: 1.7rem; font-weight: 800; white-space: nowrap }
+
 .lab { container-type: inline-size; display: grid; gap: 10px; align-content: start }
 
 .page > main {
@@ -38,6 +41,7 @@ html, body { background: #180f33 }
   color: var(--ink);
 }
 
+.notebook:focus { outline: none }
 .notebook :is(h2, h3, p) { margin: 0 }
 .notebook h2 { font-size: 1.25rem }
 

@@ -1,14 +1,15 @@
-import ./atlas { Atlas }
+import ./finished { Finished }
 import ./game
 import ./mapping { Mapping }
 import ./remarks
+import ./roster { Roster }
 import ./stage { Stage }
 import ./tray { Tray }
 import ./wishing { Wishing }
 
 view Page() {
   <div class="page dark">
-    <header><h1>"The Ticklish Monster"</h1></header>
+    <header><h1>"The Ticklish Monster"</h1><Roster/></header>
     <main>
       <section class="lab">
         <div class="theater">
@@ -19,11 +20,11 @@ view Page() {
         </div>
         <Tray/>
       </section>
-      <aside class="notebook light" aria-label="Notebook">
+      <aside class="notebook light" aria-label="Notebook" tabindex="-1">
         match game.phase {
           :mapping => <Mapping/>
           :wishing => <Wishing/>
-          :finished => <Atlas/>
+          :finished => <Finished/>
         }
       </aside>
     </main>

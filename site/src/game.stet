@@ -1,23 +1,30 @@
 // The state of the game, and the things that a player can do to it.
+import storage
 import ./remarks { Remark }
+import ./rules/album { Album }
 import ./rules/bench { Bench }
 import ./rules/monster { pattern_from }
 import ./rules/nerve { Taste, Zone }
 import ./rules/skin { Patch }
 import ./rules/trial { Tool, Trial }
-import ./rules/visit { Visit }
 import ./rules/visitors
 
 pub data Attempt { wish: Int, is_granted: Bool }
 
-pub live monster = visitors.monster_numbered(0)
+// Another tab may have moved on to a different wish.
+pub live album = storage.slot("ticklish-monster", Album {}, on.outside_change: forget_attempt())
+
+// Each tab has its own monster, and starts with the last one that was met.
+pub var number = @album.value.last_monster
+
+pub live monster = visitors.monster_numbered(@number)
+pub live visit = @album.value.visit(@number)
 
 pub var bench = Bench()
 pub var tool = Tool.feather
-pub var visit = Visit {}
 
 // The tuft whose map is open in the notebook.
-pub var chosen_tuft = 0
+pub var chosen_tuft = @visit.next_unmapped(@monster) else 0
 
 // The try at a wish that the touches on the arm have had, if any.
 pub var attempt: Attempt? = none
@@ -44,6 +51,26 @@ pub live wished = if @phase == :wishing {
   @monster.wishes.get(@wish_number).map(wish => wish.pattern(@monster.tufts))
 } else {
   none
+}
+
+pub fn meet(next: Size) {
+  @album.change(it => it.last_monster = next)
+  @number = next
+  @bench = Bench()
+  @tool = :feather
+  @chosen_tuft = @visit.next_unmapped(@monster) else 0
+  forget_attempt()
+}
+
+pub fn start_over() {
+  current = @number
+  @album.change(it => it.open(current).start_over())
+  meet(current)
+}
+
+fn forget_attempt() {
+  @attempt = none
+  @remark = none
 }
 
 pub fn choose_tool(choice: Tool) { @tool = choice }
@@ -78,14 +105,21 @@ pub fn choose_tuft(tuft: Int) {
   @remark = none
 }
 
-pub fn paint(patch: Patch, zone: Zone) { @visit.paint(@chosen_tuft, patch, zone) }
+pub fn paint(patch: Patch, zone: Zone) {
+  if @sketch.map.zones[patch] == zone { return }
+  (current, tuft) = (@number, @chosen_tuft)
+  @album.change(it => it.open(current).paint(tuft, patch, zone))
+}
 
-pub fn mark_taste(taste: Taste) { @visit.mark_taste(@chosen_tuft, taste) }
+pub fn mark_taste(taste: Taste) {
+  (current, tuft) = (@number, @chosen_tuft)
+  @album.change(it => it.open(current).mark_taste(tuft, taste))
+}
 
 // If the map is wrong, the trial that shows so is put on the arm.
 pub fn check_map() {
-  tuft = @chosen_tuft
-  if @visit.check_map(@monster, tuft) is some(evidence) {
+  (current, subject, tuft) = (@number, @monster, @chosen_tuft)
+  if @album.change(it => it.open(current).check_map(subject, tuft)) is some(evidence) {
     lay_out(evidence, :surprised(tuft, evidence))
   } else if @phase == :mapping {
     @remark = :mapped(tuft)
@@ -102,7 +136,8 @@ pub fn tickle() {
   pattern = @wished else return
   wish = @wish_number
   @bench.cancel()
-  is_granted = @visit.try_wish(@monster, @bench.trial)
+  (current, subject, trial) = (@number, @monster, @bench.trial)
+  is_granted = @album.change(it => it.open(current).try_wish(subject, trial))
   @attempt = Attempt { wish, is_granted }
   @remark = if @phase == :finished {
     none

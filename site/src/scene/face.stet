@@ -5,7 +5,7 @@ import ./body { fur_color }
 import ./layout { Point }
 import ./shapes { Pen, circle, fill, fill_inked, ink, oval, placed, stroke }
 
-const head_center = Point { x: 158.0, y: 178.0 }
+pub const head_center = Point { x: 158.0, y: 178.0 }
 const head = shapes.blob(Point {}, Point { x: 128.0, y: 108.0 }, 2.5, 27.0)
 const horn_color = "#ffe3a3"
 

@@ -1,0 +1,125 @@
+import test_tabs { BrowserTab, css, open_tab, role }
+import ./helpers {
+  drag, map_pip, open_game, outcome, paint, patches_in, speech, tap_each, text_of, tickle,
+}
+import ./rules/monster { Monster, tuft_names }
+import ./rules/nerve { Zone }
+import ./rules/skin
+import ./rules/visitors
+
+with test_tabs
+
+fn grant_pip(tab: BrowserTab) {
+  tickle(tab, "F2")
+  tab.click("Next wish")
+  tickle(tab, "C2 F2")
+}
+
+fn stars_of(tab: BrowserTab, name: Str) -> Text? {
+  tab.attribute(role(:button, name), "aria-description")
+}
+
+test "a clean visit earns three stars, and then the arm is free to play with" {
+  tab = open_game()
+  map_pip(tab)
+  grant_pip(tab)
+  expect text_of(tab, "h2") == "Pip is tickled pink!"
+    and speech(tab).starts_with("Each tuft listens")
+  expect tab.count(css(".earned")) == 3 and stars_of(tab, "Pip") == "3 stars"
+  tap_each(tab, "F2")
+  expect outcome(tab) == "With a feather on C2, Cherry stands up."
+  tab.click("Next monster")
+  expect text_of(tab, "h2") == "Map Bramble's tufts" and outcome(tab) == "The skin is at rest."
+  expect stars_of(tab, "Bramble") == "0 stars"
+}
+
+test "a missed wish costs its star, and starting over wipes the maps but not the stars" {
+  tab = open_game()
+  map_pip(tab)
+  tickle(tab, "A1")
+  grant_pip(tab)
+  expect text_of(tab, ".earned p") == "Every wish granted | No wrong maps"
+  tab.click("Start over")
+  expect text_of(tab, "#threshold") == "Cherry rises at 2 or more."
+  expect patches_in(tab, "#map .ticklish") == "" and stars_of(tab, "Pip") == "2 stars"
+}
+
+test "each monster keeps its own paint, even after a reload" {
+  tab = open_game()
+  paint(tab, "A1")
+  tab.click("Gran")
+  tab.click(role(:tab, "Plum"))
+  paint(tab, "H4")
+  tab.reload()
+  tab.click(role(:tab, "Plum"))
+  expect text_of(tab, "#threshold") == "Plum rises at 1 or more."
+  expect patches_in(tab, "#map .ticklish") == "H4"
+  drag(tab, "A1 B1")
+  tab.click("Pip")
+  expect patches_in(tab, "#map .ticklish") == "A1" and patches_in(tab, "#map .lay") == ""
+}
+
+test "two tabs that play at once share their progress, and grant each wish once" {
+  first = open_game()
+  map_pip(first)
+  second = open_tab("/")
+  tap_each(first, "F2")
+  tap_each(second, "E2")
+  first.click("Tickle!")
+  expect text_of(second, "h2") == "Wish 2 of 2"
+  second.click("Tickle!")
+  expect speech(second) == "Not quite! Cherry stayed flat."
+  second.click("Nib")
+  expect text_of(first, "h2") == "Wish 2 of 2"
+}
+
+test "a save that can't be read gives a new game, and one that can't be written doesn't stop play" {
+  tab = open_game()
+  tab.store(:local, "ticklish-monster", `{"last_monster":-3}`)
+  tab.reload()
+  tab.set_storage_full(true)
+  map_pip(tab)
+  expect text_of(tab, "h2") == "Wish 1 of 2"
+}
+
+// Plays a monster by looking at its secrets.
+fn solve(tab: BrowserTab, monster: Monster) {
+  for place, tuft in monster.tufts {
+    if place > 0 { tab.click("Next tuft") }
+    for (brush, zone) in [("Ticklish", Zone.ticklish), ("Calming", Zone.calming)] {
+      patches = tuft.field.patches_in(zone)
+      if patches.is_empty() { continue }
+      tab.click(brush)
+      paint(tab, patches.map(skin.name_of).join(" "))
+    }
+
+    tab.type("{tuft_names[place]} answers to", tuft.field.taste.name)
+    tab.click("Check {tuft_names[place]}'s map")
+  }
+
+  for i, wish in monster.wishes {
+    if i > 0 { tab.click("Next wish") }
+    for touch in wish.example.touches {
+      tab.click(touch.tool.label)
+      tap_each(tab, skin.name_of(touch.patch))
+    }
+
+    tab.click("Tickle!")
+  }
+}
+
+test "Gran and a visitor can be played to the end, and then a new visitor is waiting" {
+  set_time_limit(180s)
+  tab = open_game()
+  tab.set_frame_rate(1)
+  tab.click("Gran")
+  solve(tab, visitors.monster_numbered(5))
+  expect text_of(tab, ".atlas li:nth-child(3) .working") == "4 excitement − 1 calming = 3"
+  expect text_of(tab, ".atlas li:nth-child(2) .rule") == "Rises at 2, only for ← strokes"
+  tab.click("Next monster")
+  solve(tab, visitors.monster_numbered(6))
+  expect stars_of(tab, "Gran") == "3 stars" and stars_of(tab, "Visitor") == "3 stars"
+  tab.click("Pip")
+  tab.click("Visitor")
+  expect text_of(tab, "h2") == "Map {visitors.monster_numbered(7).name}'s tufts"
+}

@@ -1,0 +1,44 @@
+// The row of monsters to choose from.
+import browser
+import ./game
+import ./rules/family { family }
+import ./rules/monster { Look }
+import ./rules/visitors
+import ./scene/face
+
+fn draw_portrait(canvas: HTMLCanvasElement, look: Look) {
+  pen = canvas.get_context("2d") else return
+  pen.set_transform(0.32, 0, 0, 0.32, -3, -1)
+  pen.line_cap = :round
+  pen.line_join = :round
+  face.draw_head(pen, look, 0.0, 0.2, face.head_center)
+}
+
+pub view Roster() {
+  live is_visitor_in = game.number >= family.size
+  live guest = if @is_visitor_in { game.number } else { game.album.value.waiting_visitor() }
+  live guest_look = visitors.monster_numbered(@guest).look
+
+  <nav aria-label="Monsters">
+    for number, member in family key number {
+      <Portrait number={number} name={member.name} look={member.look}/>
+    }
+    <Portrait key={@guest} number={@guest} name="Visitor" look={@guest_look}/>
+  </nav>
+}
+
+view Portrait(number: Size, name: Str, look: Look) {
+  stars = game.album.value.visit(number).best_stars
+
+  <button
+    class="plain"
+    aria-label={name}
+    aria-description={stars.with_noun("star", "stars")}
+    aria-current={game.number == number}
+    on.click={if game.number != number { game.meet(number) }}
+  >
+    <canvas width="96" height="96" on.mount={draw_portrait(element, look)}></canvas>
+    <span class="caption">{name}</span>
+    <span class="stars">{"★".repeat(stars)}</span>
+  </button>
+}
