@@ -3,6 +3,7 @@ import test_tabs { css, role, wait }
 import ./helpers {
   center, color_at, drag, map, open_game, paint, outcome, patches_in, speech, tap_each, text_of,
 }
+import ./scene/layout { Point }
 
 with test_tabs
 
@@ -90,4 +91,23 @@ test "a right map is locked, and shows the tuft's sums" {
   tab.click("Next tuft")
   expect text_of(tab, "#threshold") == "Mango rises at 2 or more."
   expect tab.texts(role(:tab)) == ["Cherry (mapped)", "Mango"]
+}
+
+test "a tuft's nerve shows only once its map is right, and is dark when it calms" {
+  tab = open_game()
+  tab.set_reduced_motion(true)
+  tap_each(tab, "C2")
+
+  // This is halfway along the curve from C2 to Cherry, in the middle of D1.
+  on_nerve = Point { x: 467.5, y: 356.0 }
+  wait(200ms)
+  expect color_at(tab, on_nerve) == "#fde8d4"
+  paint(tab, "C2 D2 D3")
+  tab.click("Check Cherry's map")
+  wait(200ms)
+  expect color_at(tab, on_nerve) == "#ff5d7a"
+  tab.click("Ice cube")
+  tap_each(tab, "C2 C2")
+  wait(200ms)
+  expect color_at(tab, on_nerve) == "#2a1a45"
 }

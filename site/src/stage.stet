@@ -6,7 +6,7 @@ import ./rules/skin { Patch }
 import ./scene/layout { Point }
 import ./scene/motion { Motion }
 import ./scene/picture
-import ./scene/scene { Scene, Study }
+import ./scene/scene { Scene, Signal, Study }
 
 live scene = Scene {
   look: game.monster.look,
@@ -21,6 +21,23 @@ live scene = Scene {
   } else {
     :atlas(game.monster.tufts.map(tuft => tuft.field))
   },
+  signals: signals(),
+  is_cheering: game.attempt?.is_granted else false,
+}
+
+// A tuft's nerves would give its map away, so they're hidden until that's confirmed.
+fn signals() -> List<Signal> {
+  var found = List<Signal>()
+  for place, tuft in game.monster.tufts {
+    if not game.visit.sketch(place).is_confirmed { continue }
+    for touch in game.felt.touches {
+      feeling = tuft.field.feeling_from(touch)
+      if feeling.excitement == feeling.calming { continue }
+      found.push(Signal { patch: touch.patch, tuft: place, is_exciting: feeling.excitement > 0 })
+    }
+  }
+
+  found
 }
 
 // The pointer that's pressing the arm. A second finger is ignored until the first has lifted.

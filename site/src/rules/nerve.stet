@@ -32,7 +32,7 @@ table effect(zone: Zone, tool: Tool) -> Feeling {
   :calming  | _    => Feeling { calming: 1 }
 }
 
-fn Field.feeling_from(self, touch: Touch) -> Feeling {
+pub fn Field.feeling_from(self, touch: Touch) -> Feeling {
   if feels(@taste, touch.tool) { effect(@zones[touch.patch], touch.tool) } else { Feeling {} }
 }
 

@@ -11,6 +11,7 @@ pub type Motion {
   pub readonly seconds: F64 = 0.0,
   pub readonly giggle: F64 = 0.0,
   pub readonly gaze: Point = resting_gaze,
+  pub readonly seconds_cheering: F64 = 0.0,
   lifts: [Spring; 5] = [Spring {}; 5],
 }
 
@@ -20,6 +21,7 @@ pub fn Motion.lift(self, tuft: Int) -> F64 { @lifts[tuft].position }
 
 pub fn Motion.advance(edit self, scene: Scene, seconds: F64) {
   @seconds += seconds
+  @seconds_cheering = if scene.is_cheering { @seconds_cheering + seconds } else { 0.0 }
   for tuft, is_up in scene.standing { @lifts[tuft].pull(lift_for(is_up), seconds) }
   ease = 1.0 - (-9.0 * seconds).exp()
   @giggle += (giggle_for(scene) - @giggle) * ease
@@ -30,6 +32,7 @@ pub fn Motion.advance(edit self, scene: Scene, seconds: F64) {
 pub fn Motion.settle(edit self, scene: Scene) {
   for tuft, is_up in scene.standing { @lifts[tuft] = Spring { position: lift_for(is_up) } }
   @giggle = giggle_for(scene)
+  @seconds_cheering = 0.0
 }
 
 fn lift_for(is_up: Bool) -> F64 {
@@ -37,6 +40,7 @@ fn lift_for(is_up: Bool) -> F64 {
 }
 
 fn giggle_for(scene: Scene) -> F64 {
+  if scene.is_cheering { return 1.0 }
   count = scene.standing.count(is_up => is_up)
   if count == 0 { 0.0 } else { min(0.25 + 0.3 * F64(count), 1.0) }
 }

@@ -1,9 +1,12 @@
 // Draws one frame of the whole picture.
 import browser
+import ../rules/trial { Touch }
 import ./body
+import ./confetti
 import ./face
 import ./layout { Point }
 import ./motion { Motion }
+import ./nerves
 import ./patches
 import ./scene { Scene }
 import ./shapes { Pen, scatter }
@@ -22,8 +25,13 @@ pub fn draw(pen: Pen, scene: Scene, motion: Motion) {
   body.draw_body(pen, scene.look, motion.seconds, motion.giggle)
   face.draw_head(pen, scene.look, motion.seconds, motion.giggle, motion.gaze)
   patches.draw_patches(pen, scene)
+  for signal in scene.signals {
+    nerves.draw_nerve(pen, signal, layout.root_of(signal.tuft, scene.standing.size), motion.seconds)
+  }
+
   draw_tufts(pen, scene, motion)
-  draw_touches(pen, scene, motion.seconds)
+  for touch in scene.touches { draw_touch(pen, scene, touch, motion.seconds) }
+  confetti.draw_confetti(pen, motion.seconds_cheering)
 }
 
 fn draw_tufts(pen: Pen, scene: Scene, motion: Motion) {
@@ -38,18 +46,23 @@ fn draw_tufts(pen: Pen, scene: Scene, motion: Motion) {
   }
 }
 
-fn draw_touches(pen: Pen, scene: Scene, seconds: F64) {
-  for touch in scene.touches {
-    scale = if scene.held == touch.patch { 1.2 } else { 1.0 }
-    var center = layout.center_of(touch.patch)
-    if scene.is_hovering {
-      shapes.oval(pen, center.x, center.y + 14.0, 22.0, 7.0)
-      shapes.fill(pen, "#2a1a4540")
-      center.y -= 16.0 + 3.0 * (seconds * 3.0).sin()
-    }
+fn draw_touch(pen: Pen, scene: Scene, touch: Touch, seconds: F64) {
+  var center = layout.center_of(touch.patch)
+  var scale = if scene.held == touch.patch { 1.2 } else { 1.0 }
 
-    shapes.placed(pen, center, () => touches.draw_tool(pen, touch.tool, seconds), scale: scale)
+  // Once the patches have badges, a touch is drawn smaller and lower, to leave them in view.
+  if scene.notes is :atlas(_) {
+    scale *= 0.75
+    center.y += 14.0
   }
+
+  if scene.is_hovering {
+    shapes.oval(pen, center.x, center.y + 18.0, 20.0, 6.0)
+    shapes.fill(pen, "#2a1a4550")
+    center.y -= 5.0 + 3.0 * (seconds * 3.0).sin()
+  }
+
+  shapes.placed(pen, center, () => touches.draw_tool(pen, touch.tool, seconds), scale: scale)
 }
 
 fn draw_night(pen: Pen, seconds: F64) {

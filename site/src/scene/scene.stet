@@ -13,6 +13,8 @@ pub data Scene {
   is_hovering: Bool,
   wished: Pattern?,
   notes: Notes,
+  signals: List<Signal>,
+  is_cheering: Bool,
 }
 
 // What's drawn on the skin: one tuft's map while it's being painted, and later all of the maps.
@@ -20,3 +22,6 @@ pub type Notes = study(Study) | atlas(List<Field>)
 
 // The tuft that's being mapped. Each mark says whether it stood up for a touch on that patch.
 pub data Study { tuft: Int, map: Field, marks: List<(Patch, Bool)> }
+
+// A touch on a patch that's reaching a tuft.
+pub data Signal { patch: Patch, tuft: Int, is_exciting: Bool }
