@@ -27,7 +27,7 @@ test "a clean visit earns three stars, and then the arm is free to play with" {
     and speech(tab).starts_with("Each tuft listens")
   expect tab.count(css(".earned")) == 3 and stars_of(tab, "Pip") == "3 stars"
   tap_each(tab, "F2")
-  expect outcome(tab) == "With a feather on C2, Cherry stands up."
+  expect outcome(tab) == "Cherry stands up for a feather on C2."
   tab.click("Next monster")
   expect text_of(tab, "h2") == "Map Bramble's tufts" and outcome(tab) == "The skin is at rest."
   expect stars_of(tab, "Bramble") == "0 stars"

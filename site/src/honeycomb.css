@@ -1,6 +1,6 @@
 .skin { fill: #f4e6cb; stroke: #e3cfa9; stroke-width: 3; stroke-linejoin: round }
 .ticklish .skin { fill: var(--tuft); stroke: var(--ink) }
-.calming .skin { fill: #8b86b8; stroke: #6d679f }
+.calming .skin { fill: #8a97ab; stroke: #66748a }
 .pointed .skin { stroke: var(--ink); stroke-width: 7 }
 
 text { fill: var(--ink); font-weight: 700; text-anchor: middle }

@@ -25,7 +25,7 @@ svg:focus:not(:focus-visible) { outline: none }
 }
 
 .swatch.ticklish { background: var(--tuft) }
-.swatch.calming { background: #8b86b8 }
+.swatch.calming { background: #8a97ab }
 
 .taste { gap: 4px }
 

@@ -45,7 +45,7 @@ test "each tuft keeps its own paint, which shows on the arm" {
   expect tab.value("Cherry answers to") == "strokes_in"
   wait(200ms)
   expect ["A1", "B1", "C1"].map(name => color_at(tab, center(name)))
-    == ["#fde8d4", "#ff5d7a", "#8b86b8"]
+    == ["#fde8d4", "#ff5d7a", "#8a97ab"]
 }
 
 test "the keyboard can paint" {
@@ -68,12 +68,12 @@ test "the monster answers a wrong map by showing a trial that goes the other way
   tab.click("Check Cherry's map")
   expect speech(tab)
     == "Ooh! Your map says Cherry lies flat for a feather on D3. But look, it's up!"
-  expect outcome(tab) == "With a feather on D3, Cherry stands up."
+  expect outcome(tab) == "Cherry stands up for a feather on D3."
   paint(tab, "D3 E3")
   tab.click("Check Cherry's map")
   expect speech(tab)
     == "Hmm. Your map says Cherry stands up for a feather on E3. But look, it's flat!"
-  expect outcome(tab) == "With a feather on E3, Mango stands up."
+  expect outcome(tab) == "Mango stands up for a feather on E3."
   expect tab.count(css("#working")) == 0
 }
 

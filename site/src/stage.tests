@@ -19,15 +19,15 @@ test "tufts stand up and lie down as a feather is moved, whatever came before" {
   tab = open_game()
   expect outcome(tab) == "The skin is at rest." and drawn_standing(tab) == (false, false)
   drag(tab, "A2 B2 C2")
-  expect outcome(tab) == "With a feather on C2, Cherry stands up."
+  expect outcome(tab) == "Cherry stands up for a feather on C2."
   expect drawn_standing(tab) == (true, false)
   drag(tab, "C2 D2")
-  expect outcome(tab) == "With a feather on D2, Cherry and Mango stand up."
+  expect outcome(tab) == "Cherry and Mango stand up for a feather on D2."
   expect drawn_standing(tab) == (true, true)
   drag(tab, "D2 E2")
   expect drawn_standing(tab) == (false, true)
   drag(tab, "E2 E1")
-  expect outcome(tab) == "With a feather on E1, no tuft stands up."
+  expect outcome(tab) == "No tuft stands up for a feather on E1."
   expect drawn_standing(tab) == (false, false)
 }
 
@@ -48,7 +48,7 @@ test "each tool puts down its own touch, and there's no room for a fourth" {
   tap_each(tab, "F2")
   expect text_of(tab, ".count") == "3 of 3" and speech(tab).starts_with("Three at once")
   expect outcome(tab)
-    == "With an ice cube on E2, a stroke to the hand on D2 and a stroke to the shoulder on H4, Cherry stands up."
+    == "Cherry stands up for an ice cube on E2, a stroke to the hand on D2 and a stroke to the shoulder on H4."
   wait(200ms)
   expect color_at(tab, center("E2")) == "#d6f4ff"
   tap_each(tab, "E2")
@@ -61,9 +61,9 @@ test "the keyboard can place, drag and remove a touch" {
   tab = open_game()
   tab.focus(css(arm))
   for key in ["up", "down", "right", "space", "shift+right"] { tab.press(key) }
-  expect outcome(tab) == "With a feather on C2, Cherry stands up."
+  expect outcome(tab) == "Cherry stands up for a feather on C2."
   for key in ["left", "enter", "shift+right", "space"] { tab.press(key) }
-  expect outcome(tab) == "With a feather on C2, Cherry stands up."
+  expect outcome(tab) == "Cherry stands up for a feather on C2."
 }
 
 test "a second finger is ignored, and an interrupted tap takes nothing off" {
@@ -75,7 +75,7 @@ test "a second finger is ignored, and an interrupted tap takes nothing off" {
   tab.finger_move(css(arm), second.x + 60.0, second.y, finger: 2)
   tab.finger_up(finger: 2)
   tab.cancel_touch()
-  expect outcome(tab) == "With a feather on C2, Cherry stands up."
+  expect outcome(tab) == "Cherry stands up for a feather on C2."
   tap_each(tab, "C2")
   expect outcome(tab) == "The skin is at rest."
 }

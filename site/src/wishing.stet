@@ -9,6 +9,8 @@ pub view Wishing() {
   <h2>"Wish {game.wish_number + 1} of {game.monster.wishes.size}"</h2>
   <p class="advice">
     "Plan with your maps. {game.monster.name} feels nothing until you press Tickle."
+    <br/>
+    "A feather is worth +2 on ticklish skin, and −1 on calming skin. Ice is the opposite."
   </p>
   <Atlas/>
   <div class="actions">

@@ -36,7 +36,7 @@ test "nothing is felt until Tickle, and moving a touch goes back to resting skin
   expect outcome(tab) == "Ready to tickle with a feather on D2."
   expect tab.count(css(".verdict")) == 0
   tab.click("Tickle!")
-  expect outcome(tab) == "With a feather on D2, Cherry and Mango stand up."
+  expect outcome(tab) == "Cherry and Mango stand up for a feather on D2."
   expect speech(tab) == "Not quite! Cherry stood up." and text_of(tab, ".verdict") == "✗ | ✓"
   expect tab.is_disabled("Tickle!")
   drag(tab, "D2 C2")

@@ -27,12 +27,12 @@ pub fn outcome(trial: Trial, pattern: Pattern) -> Text {
   if trial.touches.is_empty() { return "The skin is at rest." }
   names = standing_names(pattern)
   reaction = match names.size {
-    0 => "no tuft stands up"
+    0 => "No tuft stands up"
     1 => "{names[0]} stands up"
     else => "{listed(names)} stand up"
   }
 
-  "With {touches_in(trial)}, {reaction}."
+  "{reaction} for {touches_in(trial)}."
 }
 
 // Says what the marks on a map mean.

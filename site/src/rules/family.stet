@@ -106,7 +106,7 @@ fn gran() -> Monster {
     look: Look { hue: 96, eyes: 3, horns: :curls },
     greeting: "Three hundred years, dearie, and nobody has mapped all five of my tufts. Do your worst.",
     advice: "Gran has one of everything. Each sweep is noted for all five tufts, so look at every map before you move on.",
-    discovery: "Spots, rings, strokes and sums! Your own skin has nerves with rings like mine, dearie. They help you feel just where you were touched.",
+    discovery: "Your own sense of touch has calming rings too, dearie. They help you feel just where a feather lands.",
     tufts: [
       ringed("B2 C3", gap: "A2 B1 B3"),
       ringed("C2 C3 D3", gap: "B4 C4 D4", taste: :strokes_in),

@@ -46,5 +46,5 @@ pub fn triangle(center: Point) -> List<Point> {
 
 pub fn badge_center(patch: Patch, tuft: Int, count: Int) -> Point {
   corners_from_top = F64(tuft) - F64(count - 1) / 2.0
-  center_of(patch) + polar((corners_from_top - 1.5) * tau / 6.0, 26.0)
+  center_of(patch) + polar((corners_from_top - 1.5) * tau / 6.0, 25.0)
 }

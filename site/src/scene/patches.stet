@@ -9,11 +9,11 @@ import ./shapes { Pen, ink }
 import ./tufts { tuft_colors }
 
 const skin_color = "#fde8d4"
-const calming_color = "#8b86b8"
+const calming_color = "#8a97ab"
 
 pub fn draw_patches(pen: Pen, scene: Scene) {
   draw_backing(pen, fur_color(scene.look, 38), 26.0)
-  draw_backing(pen, "#efc9ae", 16.0)
+  draw_backing(pen, "#e0ab8c", 16.0)
   match scene.notes {
     :study(study) => draw_study(pen, study)
     :atlas(maps) => draw_atlas(pen, maps)
