@@ -23,6 +23,9 @@ html, body { background: #180f33 }
 .page > header { display: flex; flex-wrap: wrap; align-items: center; gap: 4px 16px; padding: 8px 0 }
 .page h1 { flex: 1; margin: 0; color: var(--gold); font-size: 1.7rem; font-weight: 800; white-space: nowrap }
 
+.settings { display: flex; gap: 4px }
+.settings > button { background: #2a1b58; color: #f3ecff }
+
 .lab { container-type: inline-size; display: grid; gap: 10px; align-content: start }
 
 .page > main {

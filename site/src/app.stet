@@ -1,15 +1,22 @@
+import widgets/tooltips
 import ./finished { Finished }
 import ./game
+import ./help { Help }
 import ./mapping { Mapping }
 import ./remarks
 import ./roster { Roster }
+import ./sound { SoundSwitch }
 import ./stage { Stage }
 import ./tray { Tray }
 import ./wishing { Wishing }
 
 view Page() {
   <div class="page dark">
-    <header><h1>"The Ticklish Monster"</h1><Roster/></header>
+    <header>
+      <h1>"The Ticklish Monster"</h1>
+      <Roster/>
+      <div class="settings"><SoundSwitch/><Help/></div>
+    </header>
     <main>
       <section class="lab">
         <div class="theater">
@@ -28,5 +35,6 @@ view Page() {
         }
       </aside>
     </main>
+    <tooltips.Tooltips/>
   </div>
 }

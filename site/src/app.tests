@@ -82,6 +82,24 @@ test "a save that can't be read gives a new game, and one that can't be written 
   expect text_of(tab, "h2") == "Wish 1 of 2"
 }
 
+test "the help opens and closes, and leaves the arm as it was" {
+  tab = open_game()
+  tap_each(tab, "C2")
+  tab.click("How to play")
+  expect tab.is_visible("How fur works")
+  tab.click("Got it")
+  expect not tab.is_visible("How fur works")
+  expect outcome(tab) == "Cherry stands up for a feather on C2."
+}
+
+test "the sound stays off once it has been turned off" {
+  tab = open_game()
+  expect tab.attribute(role(:button, "Sound"), "aria-pressed") == "true"
+  tab.click("Sound")
+  tab.reload()
+  expect tab.attribute(role(:button, "Sound"), "aria-pressed") == "false"
+}
+
 // Plays a monster by looking at its secrets.
 fn solve(tab: BrowserTab, monster: Monster) {
   for place, tuft in monster.tufts {

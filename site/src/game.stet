@@ -45,6 +45,7 @@ pub live felt = if @is_hovering { Trial() } else { @bench.trial }
 pub live standing = pattern_from(@monster.tufts, @felt)
 
 // A wish that has been granted stays in view until the player moves on.
+pub live is_granted = @attempt?.is_granted else false
 pub live wish_number = @attempt?.wish else @visit.wishes_granted
 
 pub live wished = if @phase == :wishing {
@@ -137,11 +138,11 @@ pub fn tickle() {
   wish = @wish_number
   @bench.cancel()
   (current, subject, trial) = (@number, @monster, @bench.trial)
-  is_granted = @album.change(it => it.open(current).try_wish(subject, trial))
-  @attempt = Attempt { wish, is_granted }
+  did_grant = @album.change(it => it.open(current).try_wish(subject, trial))
+  @attempt = Attempt { wish, is_granted: did_grant }
   @remark = if @phase == :finished {
     none
-  } else if is_granted {
+  } else if did_grant {
     :granted
   } else {
     :missed(pattern, @standing)
@@ -153,3 +154,5 @@ pub fn give_hint() {
   hint = wish.hint_after(@bench.trial)
   lay_out(hint, :hinted(hint == wish.example))
 }
+
+pub fn set_muted(is_muted: Bool) { @album.change(it => it.is_muted = is_muted) }

@@ -22,7 +22,7 @@ live scene = Scene {
     :atlas(game.monster.tufts.map(tuft => tuft.field))
   },
   signals: signals(),
-  is_cheering: game.attempt?.is_granted else false,
+  is_cheering: game.is_granted,
 }
 
 // A tuft's nerves would give its map away, so they're hidden until that's confirmed.

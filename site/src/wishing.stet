@@ -3,7 +3,7 @@ import ./atlas { Atlas }
 import ./game
 
 pub view Wishing() {
-  is_granted = game.attempt?.is_granted else false
+  is_granted = game.is_granted
   can_tickle = game.is_hovering and not game.bench.trial.touches.is_empty()
 
   <h2>"Wish {game.wish_number + 1} of {game.monster.wishes.size}"</h2>

@@ -4,7 +4,7 @@ import ./family { family }
 import ./visit { Visit }
 
 // The key of a visit is its monster's number.
-pub data Album { visits: Map<Int, Visit> = Map(), last_monster: Size = 0 }
+pub data Album { visits: Map<Int, Visit> = Map(), last_monster: Size = 0, is_muted: Bool = false }
 
 pub Album is Json
 

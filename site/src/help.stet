@@ -1,0 +1,56 @@
+// The rules, for the player.
+import icons { Icon }
+import widgets/dialog
+
+pub view Help() {
+  var is_open = false
+
+  <button
+    class="ghost icon"
+    aria-label="How to play"
+    data-tip="How to play"
+    on.click={@is_open = true}
+  >
+    <Icon name={icons.circle_question_mark}/>
+  </button>
+  if @is_open {
+    <dialog.Dialog class="help light" aria-label="How to play" on.close={@is_open = false}>
+      <h2 tabindex="-1" autofocus>"How to play"</h2>
+      <ol>
+        <li>
+          <strong>"Touch. "</strong>
+          "Put up to three feathers or ice cubes on the arm, and see which tufts stand up. "
+          "Drag one to move it, or tap it to take it off."
+        </li>
+        <li>
+          <strong>"Map. "</strong>
+          "Paint each tuft's ticklish spot, and any calming skin round it. "
+          "If a map is wrong, the monster shows you a touch that proves it."
+        </li>
+        <li>
+          <strong>"Tickle. "</strong>
+          "Use your maps to raise just the tufts that the monster wishes for. Any touches that do it count."
+        </li>
+      </ol>
+      <h3>"How fur works"</h3>
+      <dl>
+        <dt>"A feather or a stroke"</dt>
+        <dd>"excites by 2 on ticklish skin, and calms by 1 on calming skin."</dd>
+        <dt>"An ice cube"</dt>
+        <dd>"calms by 2 on ticklish skin, and excites by 1 on calming skin."</dd>
+        <dt>"A tuft rises"</dt>
+        <dd>
+          "when its excitement, minus its calming, reaches its number. Only what's on the arm now counts."
+        </dd>
+        <dt>"Some tufts"</dt>
+        <dd>"feel only strokes in one direction, and nothing else at all."</dd>
+      </dl>
+      <h3>"Keys"</h3>
+      <p>
+        "On the arm or the map, the arrow keys choose a patch, and Space touches or paints it. "
+        "Shift and an arrow key drag a touch."
+      </p>
+      <button class="go" on.click={@is_open = false}>"Got it"</button>
+    </dialog.Dialog>
+  }
+}
