@@ -14,7 +14,8 @@
 html, body { background: #180f33 }
 
 .page {
-  max-width: 1440px;
+  /* The picture grows with the window, as long as the tools still fit below it. */
+  max-width: clamp(1120px, (100dvh - 215px) * 5 / 3 + 448px, 1720px);
   margin: 0 auto;
   padding: 0 20px 20px;
   background: none;
@@ -97,4 +98,38 @@ html, body { background: #180f33 }
   height: 30px;
   background: inherit;
   clip-path: polygon(40% 0, 100% 70%, 0 100%);
+}
+
+@media (max-width: 1000px) {
+  .page { max-width: 820px }
+  .page > main { grid-template-columns: minmax(0, 1fr) }
+  .page > header > nav { order: 1; width: 100%; justify-content: center }
+  .notebook { width: min(100%, 560px); margin-inline: auto }
+}
+
+/* On a phone, the speech moves out of the picture, and the hand is cropped to enlarge the skin. */
+@media (max-width: 640px) {
+  .page { padding: 0 8px 16px }
+  .page > header { gap: 0 8px; padding: 6px 0 }
+  .page > main { gap: 8px }
+  .page h1 { font-size: clamp(1rem, 5vw, 1.5rem) }
+  .lab { gap: 6px }
+  .notebook { padding: 12px }
+  .theater { margin-inline: -8px; overflow: hidden }
+
+  /* Its height is fixed, so that the arm doesn't move under a finger when the words change. */
+  .speech {
+    position: relative;
+    inset: auto;
+    display: grid;
+    align-items: center;
+    width: auto;
+    min-height: 4.8em;
+    margin: 0 8px -6px;
+    padding: 0.4em 0.8em;
+    font-size: min(0.85rem, 3.5vw);
+    z-index: 1;
+  }
+
+  .speech::before { bottom: -13px; left: 30%; width: 22px; height: 14px; clip-path: polygon(20% 0, 100% 0, 0 100%) }
 }

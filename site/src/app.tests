@@ -1,6 +1,7 @@
 import test_tabs { BrowserTab, css, open_tab, role }
 import ./helpers {
-  drag, map_pip, open_game, outcome, paint, patches_in, speech, tap_each, text_of, tickle,
+  arm, center, drag, map_pip, on_arm, open_game, outcome, paint, patches_in, speech, tap_each,
+  text_of, tickle,
 }
 import ./rules/monster { Monster, tuft_names }
 import ./rules/nerve { Zone }
@@ -98,6 +99,27 @@ test "the sound stays off once it has been turned off" {
   tab.click("Sound")
   tab.reload()
   expect tab.attribute(role(:button, "Sound"), "aria-pressed") == "false"
+}
+
+test "it fits a phone, where a finger can sweep the arm" {
+  tab = open_game()
+  tab.resize(360, 740)
+  tab.click("Gran")
+  (from, to) = (on_arm(tab, center("A2")), on_arm(tab, center("H2")))
+  tab.finger_down(css(arm), from.x, from.y)
+  tab.finger_move(css(arm), to.x, to.y)
+  tab.finger_up()
+  expect patches_in(tab, "#map .rose") == "B2" and patches_in(tab, "#map .touched") == "H2"
+  expect not tab.overflows_horizontally(css("html"))
+}
+
+test "random clicking never breaks the page" {
+  set_time_limit(120s)
+  tab = open_game()
+  tab.set_frame_rate(1)
+  map_pip(tab)
+  tab.run_random_steps(60)
+  expect tab.is_visible("The Ticklish Monster")
 }
 
 // Plays a monster by looking at its secrets.

@@ -10,3 +10,7 @@ canvas {
 }
 
 .over-skin { cursor: pointer }
+
+@media (max-width: 640px) {
+  canvas { width: 122%; max-width: none; margin-left: -2%; border-radius: 0 }
+}

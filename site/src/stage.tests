@@ -53,7 +53,7 @@ test "each tool puts down its own touch, and there's no room for a fourth" {
   expect color_at(tab, center("E2")) == "#d6f4ff"
   tap_each(tab, "E2")
   expect text_of(tab, ".count") == "2 of 3" and speech(tab).starts_with("Why am I")
-  tab.click("Clear the arm")
+  tab.click("Clear")
   expect outcome(tab) == "The skin is at rest."
 }
 

@@ -29,3 +29,14 @@
   font-weight: 700;
   white-space: nowrap;
 }
+
+.readout button { background: #34236b; color: #f3ecff }
+
+@media (max-width: 640px) {
+  .tray { gap: 4px }
+  .tools { gap: 4px }
+  .tool { flex-direction: column; justify-content: start; gap: 0; padding: 2px; font-size: 0.7rem }
+  .tool canvas { width: 32px; height: 32px }
+  .readout { gap: 8px; font-size: 0.78rem }
+  .readout p { display: grid; align-items: center; min-height: 3.9em }
+}

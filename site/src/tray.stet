@@ -40,9 +40,7 @@ pub view Tray() {
           {words.outcome(game.felt, game.standing)}
         }
       </p>
-      <button class="small" disabled={count == 0} on.click={game.clear_arm()}>
-        "Clear the arm"
-      </button>
+      <button class="small" disabled={count == 0} on.click={game.clear_arm()}>"Clear"</button>
     </div>
   </div>
 }
