@@ -100,10 +100,15 @@ html, body { background: #180f33 }
   clip-path: polygon(40% 0, 100% 70%, 0 100%);
 }
 
+@media (max-height: 740px) {
+  .notebook { gap: 4px; padding-block: 10px 12px }
+}
+
 @media (max-width: 1000px) {
   .page { max-width: 820px }
   .page > main { grid-template-columns: minmax(0, 1fr) }
   .page > header > nav { order: 1; width: 100%; justify-content: center }
+  .actions { order: -1 }
   .notebook { width: min(100%, 560px); margin-inline: auto }
 }
 

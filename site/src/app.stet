@@ -1,10 +1,12 @@
 import widgets/tooltips
+import ./cursor
 import ./finished { Finished }
 import ./game
 import ./help { Help }
 import ./mapping { Mapping }
 import ./remarks
 import ./roster { Roster }
+import ./rules/skin
 import ./sound { SoundSwitch }
 import ./stage { Stage }
 import ./tray { Tray }
@@ -19,7 +21,7 @@ view Page() {
     </header>
     <main>
       <section class="lab">
-        <div class="theater">
+        <div id="theater" class="theater">
           <p class="speech" role="status">
             {remarks.speech(game.monster, game.phase, game.wished, game.remark)}
           </p>
@@ -35,6 +37,17 @@ view Page() {
         }
       </aside>
     </main>
+    <Whereabouts/>
     <tooltips.Tooltips/>
   </div>
+}
+
+// Tells a screen reader which patch the cursor is on.
+view Whereabouts() {
+  <p class="sr-only" aria-live="polite">
+    if cursor.patch is some(patch) {
+      {skin.name_of(patch)}
+      if game.phase == :mapping { ", painted {game.sketch.map.zones[patch].name}" }
+    }
+  </p>
 }

@@ -134,6 +134,7 @@ pub fn open_next_map() {
 }
 
 pub fn tickle() {
+  if not @is_hovering { return }
   pattern = @wished else return
   wish = @wish_number
   @bench.cancel()

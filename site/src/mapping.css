@@ -33,3 +33,7 @@ svg:focus:not(:focus-visible) { outline: none }
 .dot.done::after { content: "✓" / ""; position: absolute; inset: -2px; color: var(--tuft); font-size: 11px; line-height: 14px }
 
 .confirmed { padding: 10px 14px; border-radius: 14px; background: #e2f5d3; line-height: 1.35 }
+
+@media (max-height: 740px) {
+  .sheet { gap: 6px }
+}

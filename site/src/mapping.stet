@@ -5,14 +5,17 @@ import ./game
 import ./honeycomb { Honeycomb }
 import ./rules/monster { tuft_names }
 import ./rules/nerve { Taste, Zone }
-import ./rules/skin
 import ./scene/tufts { tuft_colors }
 import ./words
 
 var brush = Zone.ticklish
 
-// The pointer that's painting.
-var painting: Int? = none
+// Every map begins with its ticklish spot.
+task take_up_first_brush {
+  restart on game.number, game.chosen_tuft
+
+  if game.sketch.map.patches_in(:ticklish).is_empty() { @brush = :ticklish }
+}
 
 table brush_label(zone: Zone) -> Str {
   :ticklish => "Ticklish"
@@ -26,19 +29,10 @@ table taste_label(taste: Taste) -> Str {
   :strokes_in  => "Only strokes to the shoulder ←"
 }
 
-fn pointer_down(event: PointerEvent) {
-  if event.button != 0 or @painting is not none { return }
-  @painting = event.id
-  pointer_move(event)
-}
-
-fn pointer_move(event: PointerEvent) {
-  cursor.point_at(honeycomb.patch_under(event))
-  if @painting == event.id and cursor.patch is some(patch) { game.paint(patch, @brush) }
-}
-
-fn pointer_up(event: PointerEvent) {
-  if @painting == event.id { @painting = none }
+// On a phone, the monster's answer would be off the top of the screen.
+fn check_map() {
+  game.check_map()
+  if game.remark is not some(:mapped(_)) { Window.scroll_into_view("theater") }
 }
 
 fn key_down(event: KeyEvent) {
@@ -89,7 +83,7 @@ pub view Mapping() {
       <button
         class="go"
         disabled={game.sketch.map.patches_in(:ticklish).is_empty()}
-        on.click={if game.sketch.is_confirmed { game.open_next_map() } else { game.check_map() }}
+        on.click={if game.sketch.is_confirmed { game.open_next_map() } else { check_map() }}
       >
         if game.sketch.is_confirmed { "Next tuft" } else { "Check {name}'s map" }
       </button>
@@ -98,6 +92,24 @@ pub view Mapping() {
 }
 
 view Map(name: Str) {
+  // The pointer that's painting.
+  var painting: Int? = none
+
+  fn pointer_down(event: PointerEvent) {
+    if event.button != 0 or @painting is not none { return }
+    @painting = event.id
+    pointer_move(event)
+  }
+
+  fn pointer_move(event: PointerEvent) {
+    cursor.point_at(honeycomb.patch_under(event))
+    if @painting == event.id and cursor.patch is some(patch) { game.paint(patch, @brush) }
+  }
+
+  fn pointer_up(event: PointerEvent) {
+    if @painting == event.id { @painting = none }
+  }
+
   <svg
     id="map"
     viewBox={honeycomb.view_box}
@@ -114,9 +126,6 @@ view Map(name: Str) {
   >
     <Honeycomb map={game.sketch.map} marks={game.marks}/>
   </svg>
-  <p class="sr-only" aria-live="polite">
-    if cursor.patch is some(patch) { "{skin.name_of(patch)}, {game.sketch.map.zones[patch].name}" }
-  </p>
 }
 
 view Brushes() {

@@ -66,13 +66,11 @@ test "the monster answers a wrong map by showing a trial that goes the other way
   tab = open_game()
   paint(tab, "C2 D2")
   tab.click("Check Cherry's map")
-  expect speech(tab)
-    == "Ooh! Your map says Cherry lies flat for a feather on D3. But look, it's up!"
+  expect speech(tab) == "Ooh! Your map says Cherry lies flat for a feather on D3. But it stands up!"
   expect outcome(tab) == "Cherry stands up for a feather on D3."
   paint(tab, "D3 E3")
   tab.click("Check Cherry's map")
-  expect speech(tab)
-    == "Hmm. Your map says Cherry stands up for a feather on E3. But look, it's flat!"
+  expect speech(tab) == "Hmm. Your map says Cherry stands up for a feather on E3. But it lies flat!"
   expect outcome(tab) == "Mango stands up for a feather on E3."
   expect tab.count(css("#working")) == 0
 }
@@ -110,4 +108,22 @@ test "a tuft's nerve shows only once its map is right, and is dark when it calms
   tap_each(tab, "C2 C2")
   wait(200ms)
   expect color_at(tab, on_nerve) == "#2a1a45"
+}
+
+test "a blank map starts with the ticklish brush" {
+  tab = open_game()
+  tab.click("Calming")
+  tab.click(role(:tab, "Mango"))
+  paint(tab, "A1")
+  expect patches_in(tab, "#map .ticklish") == "A1"
+}
+
+test "on a phone, a wrong map brings the monster's answer into view" {
+  tab = open_game()
+  tab.resize(390, 700)
+  tab.click("Ticklish")
+  paint(tab, "A1")
+  tab.click("Check Cherry's map")
+  wait(1s)
+  expect tab.bounding_box(css(".speech")).y >= -1.0
 }

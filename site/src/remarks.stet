@@ -41,9 +41,9 @@ pub fn speech(monster: Monster, phase: Phase, wished: Pattern?, remark: Remark?)
 fn surprise(name: Str, evidence: Trial, did_rise: Bool) -> Text {
   touches = words.touches_in(evidence)
   if did_rise {
-    "Ooh! Your map says {name} lies flat for {touches}. But look, it's up!"
+    "Ooh! Your map says {name} lies flat for {touches}. But it stands up!"
   } else {
-    "Hmm. Your map says {name} stands up for {touches}. But look, it's flat!"
+    "Hmm. Your map says {name} stands up for {touches}. But it lies flat!"
   }
 }
 

@@ -51,10 +51,16 @@ pub fn Bench.release(edit self) {
 // Ends a gesture that was interrupted, and leaves the touch where it is.
 pub fn Bench.cancel(edit self) { @grip = none }
 
-// Replaces all that's on the arm. The next sweep is taken to be with this tool.
+// Replaces all that's on the arm. The sweep goes on with the last touch, or on a bare arm with
+// this tool.
 pub fn Bench.lay_out(edit self, trial: Trial, tool: Tool) {
   @trial = trial
-  @sweep = Sweep { fixed: trial, tool }
+  @sweep = if trial.touches.last() is some(last) {
+    Sweep { fixed: trial.without(last.patch), tool: last.tool }
+  } else {
+    Sweep { tool }
+  }
+
   @grip = none
   @tried.add(in_order(trial))
 }
@@ -63,7 +69,7 @@ pub fn Bench.lay_out(edit self, trial: Trial, tool: Tool) {
 // it made at each.
 pub fn Bench.swept(self) -> List<(Patch, Trial)> {
   skin.patches
-    .filter(patch => @sweep.fixed.touch_on(patch) is none and not @sweep.fixed.is_full())
+    .filter(patch => @sweep.fixed.touch_on(patch) is none)
     .map(patch => (patch, @sweep.fixed.plus(Touch { tool: @sweep.tool, patch })))
     .filter(((_, trial)) => @tried.has(in_order(trial)))
 }

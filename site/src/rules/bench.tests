@@ -65,6 +65,14 @@ test "each sweep has its own patches, which come back when it does" {
   expect swept_names(bench) == "A1 B1 C1"
 }
 
+test "a trial that's laid out joins the sweep that it belongs to" {
+  var bench = Bench()
+  tap(edit bench, "C2")
+  drag(edit bench, "A1 B1", tool: :ice)
+  bench.lay_out(written(feathers: "C2", ice: "D1"), :feather)
+  expect swept_names(bench) == "A1 B1 D1"
+}
+
 // Few patches are used, so that the steps often meet.
 type Near = Int where 0 <= it <= 4
 type Step = press(Near, Tool) | drag_to(Near) | release | cancel | clear

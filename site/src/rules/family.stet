@@ -21,7 +21,7 @@ fn pip() -> Monster {
     name: "Pip",
     look: Look { hue: 172, eyes: 2, horns: :nubs },
     greeting: "Why am I only ticklish sometimes? Drag a feather along my arm, and watch my fur!",
-    advice: "Drag a feather over the arm. Wherever this tuft stands up, paint the map ticklish.",
+    advice: "Drag just one feather over the arm. Wherever this tuft stands up, paint the map ticklish.",
     discovery: "Each tuft listens to its own bit of skin, and two of them can share a patch!",
     tufts: [bare("C2 D2 D3"), bare("D2 E2 E3 F2")],
     wishes: [Wish { example: written(feathers: "E3") }, Wish { example: written(feathers: "D2") }],
@@ -65,7 +65,7 @@ fn swoosh() -> Monster {
     name: "Swoosh",
     look: Look { hue: 322, eyes: 2, horns: :feelers },
     greeting: "Putting my sweater on tickles. Taking it off tickles somewhere else. Explain that!",
-    advice: "If a resting feather does nothing, try a stroke each way. Mark what the tuft answers to.",
+    advice: "If a resting feather does nothing, try a stroke each way. A tuft that answers to one stroke is only calmed by that stroke, too.",
     discovery: "Some of my tufts only feel a stroke that goes their way. So that's the sweater solved!",
     tufts: [
       bare("C2 D2 D3", taste: :strokes_out),
@@ -85,7 +85,7 @@ fn mumble() -> Monster {
     name: "Mumble",
     look: Look { hue: 22, eyes: 1, horns: :nubs },
     greeting: "Um. I don't think I'm ticklish. One feather never does much. Maybe try a few?",
-    advice: "A tuft that rises at 3 or 4 needs two feathers on its spot. Then move one to find the rest. At 3, look for calming skin with one feather and an ice cube.",
+    advice: "For a tuft that rises at 3 or 4, try two feathers side by side. To find its calming skin, add a third feather at 4, or swap one for ice at 3.",
     discovery: "I am ticklish! My tufts add up little tickles, and wait until there's enough.",
     tufts: [
       ringed("B2 C2 B3 C3", gap: "A2 A3 A4 B4 C4", threshold: 4),
