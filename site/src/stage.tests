@@ -57,6 +57,18 @@ test "each tool puts down its own touch, and there's no room for a fourth" {
   expect outcome(tab) == "The skin is at rest."
 }
 
+test "a stroke's arrow points the way that it goes" {
+  tab = open_game()
+  tab.click("Stroke to hand")
+  tap_each(tab, "A4")
+  tab.click("Stroke to shoulder")
+  tap_each(tab, "C4")
+  wait(200ms)
+  barbs = [Point { x: -20.0, y: 21.0 }, Point { x: 20.0, y: 21.0 }]
+  expect barbs.map(barb => color_at(tab, center("A4") + barb) == "#ffd166") == [false, true]
+  expect barbs.map(barb => color_at(tab, center("C4") + barb) == "#ffd166") == [true, false]
+}
+
 test "the keyboard can place, drag and remove a touch" {
   tab = open_game()
   tab.focus(css(arm))

@@ -30,6 +30,23 @@ test "the first wish comes after the last map, on a cleared arm" {
   expect badges.map(badge => color_at(tab, center("E3") + badge)) == ["#fde8d4", "#ffb238"]
 }
 
+// The sky is clear, so anything that's drawn in it shows as opacity.
+fn is_sky_clear_at(tab: BrowserTab, x: F64) -> Bool {
+  pixel = helpers.on_arm(tab, Point { x, y: 200.0 })
+  tab.color_at(css(helpers.arm), pixel.x, pixel.y).a == 0
+}
+
+test "only the wished tuft has an outline, and the picture gives nothing away before Tickle" {
+  tab = open_wishes()
+  tap_each(tab, "C2")
+  wait(1s)
+  expect is_sky_clear_at(tab, 505.0) and not is_sky_clear_at(tab, 665.0)
+  expect color_at(tab, Point { x: 467.5, y: 356.0 }) == "#fde8d4"
+  tab.click("Tickle!")
+  wait(1s)
+  expect color_at(tab, Point { x: 505.0, y: 200.0 }) == "#ff5d7a"
+}
+
 test "nothing is felt until Tickle, and moving a touch goes back to resting skin" {
   tab = open_wishes()
   tap_each(tab, "D2")
