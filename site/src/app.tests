@@ -45,6 +45,15 @@ test "a missed wish costs its star, and starting over wipes the maps but not the
   expect patches_in(tab, "#map .ticklish") == "" and stars_of(tab, "Pip") == "2 stars"
 }
 
+test "a wrong map costs its star" {
+  tab = open_game()
+  paint(tab, "C2")
+  tab.click("Check Cherry's map")
+  map_pip(tab)
+  grant_pip(tab)
+  expect text_of(tab, ".earned p") == "Every wish granted | No missed wishes"
+}
+
 test "each monster keeps its own paint, even after a reload" {
   tab = open_game()
   paint(tab, "A1")
