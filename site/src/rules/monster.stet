@@ -35,7 +35,11 @@ pub fn pattern_from(tufts: [Tuft], trial: Trial) -> Pattern {
   tufts.map(tuft => tuft.rises(trial))
 }
 
-pub fn Wish.pattern(self, tufts: [Tuft]) -> Pattern { pattern_from(tufts, @example) }
+pub fn Wish.pattern(self, tufts: [Tuft]) -> Pattern {
+  claim result == tufts.map(tuft => tuft.rises(@example))
+
+  pattern_from(tufts, @example)
+}
 
 pub fn Wish.is_granted_by(self, tufts: [Tuft], trial: Trial) -> Bool {
   // Only the pattern counts, and not whether these are the touches that the monster had in mind.

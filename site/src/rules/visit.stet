@@ -1,7 +1,7 @@
 // How far the player has got with one monster: first its maps, and then its wishes.
 import json { Json }
 import ./monster { Monster }
-import ./nerve { Field, Taste, Zone }
+import ./nerve { Field, Taste, Tuft, Zone }
 import ./skin { Patch }
 import ./surprise { surprise }
 import ./trial { Trial }
@@ -43,14 +43,18 @@ pub fn Visit.phase(self, monster: Monster) -> Phase {
 }
 
 pub fn Visit.paint(edit self, tuft: Int, patch: Patch, zone: Zone) {
-  claim if (old self).sketch(tuft).is_confirmed { identical(self, old self) }
+  claim every i, sketch in old @sketches {
+    if sketch.is_confirmed { @sketches.get(i) == sketch }
+  }
 
   if @sketch(tuft).is_confirmed { return }
   @sketches.get_or_insert(tuft, Sketch {}).map.zones[patch] = zone
 }
 
 pub fn Visit.mark_taste(edit self, tuft: Int, taste: Taste) {
-  claim if (old self).sketch(tuft).is_confirmed { identical(self, old self) }
+  claim every i, sketch in old @sketches {
+    if sketch.is_confirmed { @sketches.get(i) == sketch }
+  }
 
   if @sketch(tuft).is_confirmed { return }
   @sketches.get_or_insert(tuft, Sketch {}).map.taste = taste
@@ -62,6 +66,10 @@ pub fn Visit.check_map(edit self, monster: Monster, tuft: Int) -> Trial? {
   claim @sketch(tuft).map == (old self).sketch(tuft).map
   claim @sketch(tuft).is_confirmed == (@sketch(tuft).map == monster.tufts[tuft].field)
   claim (result is none) == @sketch(tuft).is_confirmed
+  claim if result is some(found) {
+    Tuft { ..monster.tufts[tuft], field: @sketch(tuft).map }.rises(found)
+      != monster.tufts[tuft].rises(found)
+  }
 
   map = @sketch(tuft).map
   evidence = surprise(monster.tufts[tuft], map)
