@@ -20,7 +20,7 @@ fn pip() -> Monster {
   Monster {
     name: "Pip",
     look: Look { hue: 172, eyes: 2, horns: :nubs },
-    greeting: "Why am I only ticklish sometimes? Drag a feather along my arm, and watch my fur!",
+    greeting: "Why am I only ticklish sometimes? Press on my arm, drag the feather along, and watch my fur!",
     advice: "Drag just one feather over the arm. Wherever this tuft stands up, paint the map ticklish.",
     discovery: "Each tuft listens to its own bit of skin, and two of them can share a patch!",
     tufts: [bare("C2 D2 D3"), bare("D2 E2 E3 F2")],
