@@ -33,12 +33,18 @@ table effect(zone: Zone, tool: Tool) -> Feeling {
 }
 
 pub fn Field.feeling_from(self, touch: Touch) -> Feeling {
+  // A touch excites or it calms, and never does some of each.
+  claim result.excitement == max(worth(self, touch), 0)
+  claim result.calming == max(-worth(self, touch), 0)
+
   if feels(@taste, touch.tool) { effect(@zones[touch.patch], touch.tool) } else { Feeling {} }
 }
 
 // A feeling depends on this trial alone. Nothing is carried over from the one before.
 pub fn Field.feeling(self, trial: Trial) -> Feeling {
   claim result.excitement >= 0 and result.calming >= 0
+  claim result.excitement == trial.touches.sum(touch => max(worth(self, touch), 0))
+  claim result.calming == trial.touches.sum(touch => max(-worth(self, touch), 0))
   claim result.excitement - result.calming == trial.touches.sum(touch => worth(self, touch))
 
   Feeling {
@@ -95,5 +101,7 @@ pub fn Field.new(ticklish: [Patch], calming: [Patch], taste: Taste) -> Field {
 }
 
 pub fn Field.patches_in(self, zone: Zone) -> List<Patch> {
+  claim every patch: Patch { result.has(patch) == (@zones[patch] == zone) }
+
   skin.patches.filter(patch => @zones[patch] == zone)
 }
