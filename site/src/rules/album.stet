@@ -8,9 +8,9 @@ pub data Album { visits: Map<Int, Visit> = Map(), last_monster: Size = 0, is_mut
 
 pub Album is Json
 
-pub fn Album.visit(self, number: Int) -> Visit { @visits.get(number) else Visit {} }
+pub fn Album.visit(self, number: Int) -> Visit { @visits.get(number) else Visit() }
 
-pub fn Album.open(edit self, number: Int) -> edit Visit { @visits.get_or_insert(number, Visit {}) }
+pub fn Album.open(edit self, number: Int) -> edit Visit { @visits.get_or_insert(number, Visit()) }
 
 // The number of the first visitor whose wishes have never been granted.
 pub fn Album.waiting_visitor(self) -> Size {

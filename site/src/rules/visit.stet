@@ -10,20 +10,46 @@ pub data Sketch { map: Field = Field {}, is_confirmed: Bool = false }
 
 pub type Stars = Int where 0 <= it <= 3
 
-pub data Visit {
+pub type Visit {
   // The key is the tuft's place in the row.
   sketches: Map<Int, Sketch> = Map(),
-  wishes_granted: Size = 0,
-  had_wrong_map: Bool = false,
-  had_missed_wish: Bool = false,
-  best_stars: Stars = 0,
+  pub readonly wishes_granted: Size = 0,
+  pub readonly had_wrong_map: Bool = false,
+  pub readonly had_missed_wish: Bool = false,
+  pub readonly best_stars: Stars = 0,
 }
+  // Stars are never taken away, and only a try at a wish can grant one or earn them.
+  claim every method { @best_stars >= old @best_stars }
+  claim every method except [try_wish] {
+    @best_stars == old @best_stars and @wishes_granted <= old @wishes_granted
+  }
+  // Only starting over forgives a mistake, or changes a map that has been confirmed.
+  claim every method except [start_over] {
+    (@had_wrong_map or not old @had_wrong_map) and (@had_missed_wish or not old @had_missed_wish)
+  }
+  claim every method except [start_over] {
+    every tuft: Int {
+      if (old self).sketch(tuft).is_confirmed { @sketch(tuft).map == (old self).sketch(tuft).map }
+    }
+  }
+  // Only a check confirms a map.
+  claim every method except [check_map] {
+    every tuft: Int {
+      (old self).sketch(tuft).is_confirmed or not @sketch(tuft).is_confirmed
+    }
+  }
 
 pub Visit is Json
 
 pub type Phase = mapping | wishing | finished
 
+pub fn Visit.new() -> Visit { Visit {} }
+
 pub fn Visit.sketch(self, tuft: Int) -> Sketch { @sketches.get(tuft) else Sketch {} }
+
+spec fn keeps_other_sketches(before: Visit, after: Visit, tuft: Int) -> Bool {
+  every other: Int { other == tuft or after.sketch(other) == before.sketch(other) }
+}
 
 pub fn Visit.next_unmapped(self, monster: Monster) -> Int? {
   for tuft in 0..monster.tufts.size {
@@ -47,6 +73,16 @@ pub fn Visit.paint(edit self, tuft: Int, patch: Patch, zone: Zone) {
     if sketch.is_confirmed { @sketches.get(i) == sketch }
   }
 
+  spec before = (old self).sketch(tuft)
+  claim before.is_confirmed or @sketch(tuft).map.zones[patch] == zone
+  claim every other: Patch {
+    other == patch or @sketch(tuft).map.zones[other] == before.map.zones[other]
+  }
+
+  claim @sketch(tuft).map.taste == before.map.taste
+  claim keeps_other_sketches(old self, self, tuft)
+  claim identical(self, Visit { ..old self, sketches: @sketches })
+
   if @sketch(tuft).is_confirmed { return }
   @sketches.get_or_insert(tuft, Sketch {}).map.zones[patch] = zone
 }
@@ -55,6 +91,11 @@ pub fn Visit.mark_taste(edit self, tuft: Int, taste: Taste) {
   claim every i, sketch in old @sketches {
     if sketch.is_confirmed { @sketches.get(i) == sketch }
   }
+
+  spec before = (old self).sketch(tuft)
+  claim before.is_confirmed or @sketch(tuft).map == Field { ..before.map, taste }
+  claim keeps_other_sketches(old self, self, tuft)
+  claim identical(self, Visit { ..old self, sketches: @sketches })
 
   if @sketch(tuft).is_confirmed { return }
   @sketches.get_or_insert(tuft, Sketch {}).map.taste = taste
@@ -71,6 +112,10 @@ pub fn Visit.check_map(edit self, monster: Monster, tuft: Int) -> Trial? {
       != monster.tufts[tuft].rises(found)
   }
 
+  claim keeps_other_sketches(old self, self, tuft)
+  claim @had_wrong_map == (old @had_wrong_map or result is not none)
+  claim identical(self, Visit { ..old self, sketches: @sketches, had_wrong_map: @had_wrong_map })
+
   map = @sketch(tuft).map
   evidence = surprise(monster.tufts[tuft], map)
   @sketches[tuft] = Sketch { map, is_confirmed: evidence is none }
@@ -86,6 +131,16 @@ pub fn Visit.try_wish(edit self, monster: Monster, trial: Trial) -> Bool {
       and monster.wishes[before.wishes_granted].is_granted_by(monster.tufts, trial))
   claim @wishes_granted == before.wishes_granted + if result { 1 } else { 0 }
   claim identical(@sketches, before.sketches) and @best_stars >= before.best_stars
+  claim @had_wrong_map == before.had_wrong_map
+  claim @had_missed_wish
+    == (before.had_missed_wish or (before.phase(monster) == :wishing and not result))
+
+  // The stars are given with the last wish, and at no other time.
+  claim if result and @phase(monster) == :finished {
+    @best_stars == max(before.best_stars, @stars())
+  } else {
+    @best_stars == before.best_stars
+  }
 
   if @phase(monster) != :wishing { return false }
   if not monster.wishes[@wishes_granted].is_granted_by(monster.tufts, trial) {
@@ -100,7 +155,16 @@ pub fn Visit.try_wish(edit self, monster: Monster, trial: Trial) -> Bool {
 
 // One star is for finishing, one for having no map refused, and one for missing no wish.
 pub fn Visit.stars(self) -> Stars {
+  claim (result == 3) == (not @had_wrong_map and not @had_missed_wish)
+  claim (result == 1) == (@had_wrong_map and @had_missed_wish)
+  claim result >= 1
+
   1 + (if @had_wrong_map { 0 } else { 1 }) + (if @had_missed_wish { 0 } else { 1 })
 }
 
-pub fn Visit.start_over(edit self) { self = Visit { best_stars: @best_stars } }
+pub fn Visit.start_over(edit self) {
+  claim every tuft: Int { @sketch(tuft) == Sketch {} }
+  claim @wishes_granted == 0 and not @had_wrong_map and not @had_missed_wish
+
+  self = Visit { best_stars: @best_stars }
+}

@@ -58,3 +58,12 @@ test "starting over wipes the maps, and a worse visit doesn't lose the best star
   grant_pip(edit visit)
   expect visit.stars() == 2 and visit.best_stars == 3
 }
+
+test "a refused check of Gran's fifth tuft leaves the other four maps alone" {
+  gran = family[5]
+  var visit = Visit {}
+  for tuft in 0..5 { visit.paint(tuft, Patch(tuft), :ticklish) }
+  before = copy visit
+  expect visit.check_map(gran, 4) is not none
+  expect visit == Visit { ..before, had_wrong_map: true }
+}
