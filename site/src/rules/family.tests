@@ -29,3 +29,10 @@ test "each hint adds one touch of the example, and clears away any others" {
   expect wish.hint_after(written(feathers: "C2 H4")) == written(feathers: "C2 E2")
   expect wish.hint_after(wish.example) == wish.example
 }
+
+test "a hint keeps each touch's tool, and a feather where the ice should be doesn't count" {
+  wish = nib().wishes[2]
+  expect wish.hint_after(written(feathers: "D3 C2")) == written(feathers: "D3", ice: "C2")
+  expect wish.hint_after(written(feathers: "D3", ice: "C2"))
+    == written(feathers: "D3", ice: "C2 G2")
+}

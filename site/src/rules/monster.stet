@@ -50,6 +50,13 @@ pub fn Wish.is_granted_by(self, tufts: [Tuft], trial: Trial) -> Bool {
 
 // The touches of the example, up to the first that the player doesn't have on the arm yet.
 pub fn Wish.hint_after(self, trial: Trial) -> Trial {
+  claim result.touches.size <= @example.touches.size
+  claim result.touches == @example.touches[..result.touches.size]
+
+  // It gives away one new touch at most, and stops short of the example only to give one.
+  claim every i in 0..result.touches.size - 1 { trial.touches.has(result.touches[i]) }
+  claim result == @example or any touch in result.touches { not trial.touches.has(touch) }
+
   var hint = Trial()
   for touch in @example.touches {
     hint = hint.plus(touch)
@@ -61,4 +68,9 @@ pub fn Wish.hint_after(self, trial: Trial) -> Trial {
 
 pub proof fn every_wish_can_be_granted(wish: Wish, tufts: [Tuft]) {
   claim wish.is_granted_by(tufts, wish.example)
+}
+
+// Whatever is on the arm, a player who asks for three hints in a row is left with the wish.
+pub proof fn hints_lead_to_the_wish(wish: Wish, tufts: [Tuft], trial: Trial) {
+  claim wish.is_granted_by(tufts, wish.hint_after(wish.hint_after(wish.hint_after(trial))))
 }
