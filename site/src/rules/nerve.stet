@@ -94,6 +94,9 @@ pub proof fn order_does_not_matter(tuft: Tuft, first: Trial, second: Trial) {
 }
 
 pub fn Field.new(ticklish: [Patch], calming: [Patch], taste: Taste) -> Field {
+  claim result.taste == taste
+  claim every patch: Patch { (result.zones[patch] == :ticklish) == ticklish.has(patch) }
+
   var field = Field { taste }
   for patch in calming { field.zones[patch] = :calming }
   for patch in ticklish { field.zones[patch] = :ticklish }

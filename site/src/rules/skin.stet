@@ -41,5 +41,8 @@ pub fn are_neighbors(a: Patch, b: Patch) -> Bool {
 
 // The patches that touch a spot, and aren't part of it.
 pub fn ring_around(spot: [Patch]) -> List<Patch> {
+  claim every patch in result { not spot.has(patch) }
+  claim if spot.size == 1 { not result.is_empty() }
+
   patches.filter(patch => not spot.has(patch) and spot.any(inner => are_neighbors(inner, patch)))
 }

@@ -6,6 +6,14 @@ import ./trial { Tool, Touch, Trial }
 // Whether three touches are enough to find out all about a tuft. Feathers alone have to be able to
 // raise it. An odd threshold hides the calming zone from feathers, so such a tuft has to feel ice.
 pub fn is_fair(tuft: Tuft) -> Bool {
+  spec has_enough_spots = any first: Patch {
+    tuft.field.zones[first] == :ticklish
+      and (tuft.threshold <= 2
+        or any other: Patch { other != first and tuft.field.zones[other] == :ticklish })
+  }
+
+  claim result == (has_enough_spots and (tuft.threshold % 2 == 0 or tuft.field.taste == :anything))
+
   (first, last) = outermost_spots(tuft.field) else return false
   (tuft.threshold <= 2 or first != last)
     and (tuft.threshold % 2 == 0 or tuft.field.taste == :anything)

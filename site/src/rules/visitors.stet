@@ -4,6 +4,7 @@ import ./family { family }
 import ./monster { Horns, Look, Monster, Pattern, Wish }
 import ./nerve { Field, Taste, Threshold, Tuft }
 import ./skin { Patch }
+import ./surprise { is_fair }
 import ./trial { Tool, Touch, Trial }
 
 const wishes_each = 3
@@ -17,12 +18,7 @@ pub fn monster_numbered(number: Int) -> Monster { family.get(number) else visito
 
 fn visitor(number: Int) -> Monster {
   var rng = random.new(number)
-  count = rng.between(3, 5)
-
-  // The spots are kept near one another, so that one tuft's ring crosses the next one's spot.
-  first_column = rng.between(1, skin.columns - 1 - count)
-  var tufts = List<Tuft>()
-  for i in 0..count { tufts.push(random_tuft(edit rng, first_column + i)) }
+  tufts = random_tufts(edit rng)
   name =
     name_starts[number.floor_mod(name_starts.size)] + name_ends[number.floor_mod(name_ends.size)]
   Monster {
@@ -40,7 +36,22 @@ fn pick<T: Copy>(edit rng: Rng, choices: [T]) -> T {
   rng.choice(choices) else panic("there's nothing to pick from")
 }
 
+fn random_tufts(edit rng: Rng) -> List<Tuft> {
+  // These are what a Monster asks of its tufts, so no number gives a visitor who can't be mapped.
+  claim 3 <= result.size <= 5 and result.all(is_fair)
+
+  count = rng.between(3, 5)
+
+  // The spots are kept near one another, so that one tuft's ring crosses the next one's spot.
+  first_column = rng.between(1, skin.columns - 1 - count)
+  var tufts = List<Tuft>()
+  for i in 0..count { tufts.push(random_tuft(edit rng, first_column + i)) }
+  tufts
+}
+
 fn random_tuft(edit rng: Rng, column: Int) -> Tuft {
+  claim is_fair(result)
+
   taste = pick(edit rng, [Taste.anything, :anything, :anything, :strokes_out, :strokes_in])
   threshold: Threshold = if taste == :anything { pick(edit rng, [1, 2, 2, 3, 4]) } else { 2 }
   center = skin.patch_at(column, rng.between(1, 2)) else panic("the spot is off the arm")
