@@ -1,7 +1,7 @@
 import test_tabs { BrowserTab, css, open_tab, role }
 import ./helpers {
-  arm, center, drag, map_pip, on_arm, open_game, outcome, paint, patches_in, speech, tap_each,
-  text_of, tickle,
+  arm, center, drag, map_pip, on_arm, open_game, outcome, paint, patches_in, pip_save, saved_sketch,
+  speech, tap_each, text_of, tickle,
 }
 import ./rules/monster { Monster, tuft_names }
 import ./rules/nerve { Zone }
@@ -90,6 +90,37 @@ test "a save that can't be read gives a new game, and one that can't be written 
   tab.set_storage_full(true)
   map_pip(tab)
   expect text_of(tab, "h2") == "Wish 1 of 2"
+}
+
+fn open_save(save: Str) -> BrowserTab {
+  tab = open_game()
+  tab.store(:local, "ticklish-monster", save)
+  tab.reload()
+  tab
+}
+
+test "a save with right maps goes on from the wish that it had reached" {
+  save =
+    pip_save(saved_sketch("C2 D2 D3", true), saved_sketch("D2 E2 E3 F2", true), wishes_granted: 1)
+  expect text_of(open_save(save), "h2") == "Wish 2 of 2"
+}
+
+test "a wrong map isn't believed because a save calls it confirmed, and nor are the wishes after it" {
+  tab = open_save(
+    pip_save(saved_sketch("A1", true), saved_sketch("D2 E2 E3 F2", true), wishes_granted: 2)
+  )
+  expect tab.texts(role(:tab)) == ["Cherry", "Mango (mapped)"]
+  expect patches_in(tab, "#map .ticklish") == "A1" and not tab.is_visible("This map is right.")
+  tab.click(role(:tab, "Mango (mapped)"))
+  expect tab.is_visible("This map is right.")
+  tab.click("Next tuft")
+  paint(tab, "C2 D2 D3")
+  tab.click("Erase")
+  paint(tab, "A1")
+  tab.click("Check Cherry's map")
+  expect text_of(tab, "h2") == "Wish 1 of 2"
+  grant_pip(tab)
+  expect stars_of(tab, "Pip") == "3 stars"
 }
 
 test "the help opens and closes, and leaves the arm as it was" {

@@ -12,13 +12,13 @@ import ./rules/visitors
 pub data Attempt { wish: Int, is_granted: Bool }
 
 // Another tab may have moved on to a different wish.
-pub live album = storage.slot("ticklish-monster", Album {}, on.outside_change: forget_attempt())
+pub live album = storage.slot("ticklish-monster", Album(), on.outside_change: forget_attempt())
 
 // Each tab has its own monster, and starts with the last one that was met.
 pub var number = @album.value.last_monster
 
 pub live monster = visitors.monster_numbered(@number)
-pub live visit = @album.value.visit(@number)
+pub live visit = @album.value.visit(@number, @monster)
 
 pub var bench = Bench()
 pub var tool = Tool.feather
@@ -64,8 +64,8 @@ pub fn meet(next: Size) {
 }
 
 pub fn start_over() {
-  current = @number
-  @album.change(it => it.open(current).start_over())
+  (current, subject) = (@number, @monster)
+  @album.change(it => it.play(current, subject, saved => saved.start_over()))
   meet(current)
 }
 
@@ -108,19 +108,19 @@ pub fn choose_tuft(tuft: Int) {
 
 pub fn paint(patch: Patch, zone: Zone) {
   if @sketch.map.zones[patch] == zone { return }
-  (current, tuft) = (@number, @chosen_tuft)
-  @album.change(it => it.open(current).paint(tuft, patch, zone))
+  (current, subject, tuft) = (@number, @monster, @chosen_tuft)
+  @album.change(it => it.play(current, subject, saved => saved.paint(tuft, patch, zone)))
 }
 
 pub fn mark_taste(taste: Taste) {
-  (current, tuft) = (@number, @chosen_tuft)
-  @album.change(it => it.open(current).mark_taste(tuft, taste))
+  (current, subject, tuft) = (@number, @monster, @chosen_tuft)
+  @album.change(it => it.play(current, subject, saved => saved.mark_taste(tuft, taste)))
 }
 
 // If the map is wrong, the trial that shows so is put on the arm.
 pub fn check_map() {
   (current, subject, tuft) = (@number, @monster, @chosen_tuft)
-  if @album.change(it => it.open(current).check_map(subject, tuft)) is some(evidence) {
+  if @album.change(it => it.play(current, subject, saved => saved.check_map(subject, tuft))) is some(evidence) {
     lay_out(evidence, :surprised(tuft, evidence))
   } else if @phase == :mapping {
     @remark = :mapped(tuft)
@@ -139,7 +139,7 @@ pub fn tickle() {
   wish = @wish_number
   @bench.cancel()
   (current, subject, trial) = (@number, @monster, @bench.trial)
-  did_grant = @album.change(it => it.open(current).try_wish(subject, trial))
+  did_grant = @album.change(it => it.play(current, subject, saved => saved.try_wish(subject, trial)))
   @attempt = Attempt { wish, is_granted: did_grant }
   @remark = if @phase == :finished {
     none

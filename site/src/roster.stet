@@ -28,7 +28,7 @@ pub view Roster() {
 }
 
 view Portrait(number: Size, name: Str, look: Look) {
-  stars = game.album.value.visit(number).best_stars
+  stars = game.album.value.best_stars(number)
 
   <button
     class="plain"

@@ -1,20 +1,52 @@
 // All that's saved in the browser.
 import json { Json }
 import ./family { family }
-import ./visit { Visit }
+import ./monster { Monster }
+import ./visit { Stars, Visit }
 
-// The key of a visit is its monster's number.
-pub data Album { visits: Map<Int, Visit> = Map(), last_monster: Size = 0, is_muted: Bool = false }
+// A save may have been damaged or edited, so a visit only gets out of here by being rechecked.
+pub type Album {
+  // The key of a visit is its monster's number.
+  visits: Map<Int, Visit> = Map(),
+  pub last_monster: Size = 0,
+  pub is_muted: Bool = false,
+}
 
 pub Album is Json
 
-pub fn Album.visit(self, number: Int) -> Visit { @visits.get(number) else Visit() }
+pub fn Album.new() -> Album { Album {} }
 
-pub fn Album.open(edit self, number: Int) -> edit Visit { @visits.get_or_insert(number, Visit()) }
+fn Album.saved(self, number: Int) -> Visit { @visits.get(number) else Visit() }
+
+// The monster is the one that has this number.
+pub fn Album.visit(self, number: Int, monster: Monster) -> Visit {
+  claim result.fits(monster)
+  claim if @saved(number).fits(monster) { result == @saved(number) }
+  claim result.best_stars == @best_stars(number)
+
+  var visit = @saved(number)
+  visit.recheck(monster)
+  visit
+}
+
+// Makes a move in one monster's visit, and returns what the move does.
+pub fn Album.play<R: Owned>(edit self, number: Int, monster: Monster, move: fn(edit Visit) -> R) -> R {
+  claim every other: Int { other == number or @saved(other) == (old self).saved(other) }
+
+  var visit = @visit(number, monster)
+  outcome = move(edit visit)
+  @visits[number] = visit
+  outcome
+}
+
+pub fn Album.best_stars(self, number: Int) -> Stars { @saved(number).best_stars }
 
 // The number of the first visitor whose wishes have never been granted.
 pub fn Album.waiting_visitor(self) -> Size {
+  claim result >= family.size and @best_stars(result) == 0
+  claim every number in family.size..result { @best_stars(number) > 0 }
+
   var number = family.size
-  while @visit(number).best_stars > 0 { number += 1 }
+  while @best_stars(number) > 0 { number += 1 }
   number
 }

@@ -32,6 +32,10 @@ pub type Visit {
       if (old self).sketch(tuft).is_confirmed { @sketch(tuft).map == (old self).sketch(tuft).map }
     }
   }
+  // Play never leads to a visit that `recheck` would change. The exceptions claim so themselves.
+  claim every method except [check_map, try_wish, recheck] {
+    every monster: Monster { @fits(monster) or not (old self).fits(monster) }
+  }
   // Only a check confirms a map.
   claim every method except [check_map] {
     every tuft: Int {
@@ -49,6 +53,33 @@ pub fn Visit.sketch(self, tuft: Int) -> Sketch { @sketches.get(tuft) else Sketch
 
 spec fn keeps_other_sketches(before: Visit, after: Visit, tuft: Int) -> Bool {
   every other: Int { other == tuft or after.sketch(other) == before.sketch(other) }
+}
+
+// Whether play could have led to this: each confirmed map is right, and no wish was granted early.
+pub spec fn Visit.fits(self, monster: Monster) -> Bool {
+  every place, tuft in monster.tufts {
+    if @sketch(place).is_confirmed { @sketch(place).map == tuft.field } else { @wishes_granted == 0 }
+  }
+}
+
+// Takes back whatever a saved visit says that can't be so. The paint stays, to be checked again.
+pub fn Visit.recheck(edit self, monster: Monster) {
+  claim @fits(monster)
+  claim if (old self).fits(monster) { self == old self }
+  claim every tuft: Int { @sketch(tuft).map == (old self).sketch(tuft).map }
+  claim every place, tuft in monster.tufts {
+    if @sketch(place).map == tuft.field { @sketch(place) == (old self).sketch(place) }
+  }
+
+  claim identical(self, Visit { ..old self, sketches: @sketches, wishes_granted: @wishes_granted })
+
+  for place, tuft in monster.tufts {
+    if @sketch(place).is_confirmed and @sketch(place).map != tuft.field {
+      @sketches[place].is_confirmed = false
+    }
+  }
+
+  if @next_unmapped(monster) is not none { @wishes_granted = 0 }
 }
 
 pub fn Visit.next_unmapped(self, monster: Monster) -> Int? {
@@ -115,6 +146,7 @@ pub fn Visit.check_map(edit self, monster: Monster, tuft: Int) -> Trial? {
   claim keeps_other_sketches(old self, self, tuft)
   claim @had_wrong_map == (old @had_wrong_map or result is not none)
   claim identical(self, Visit { ..old self, sketches: @sketches, had_wrong_map: @had_wrong_map })
+  claim if (old self).fits(monster) { @fits(monster) }
 
   map = @sketch(tuft).map
   evidence = surprise(monster.tufts[tuft], map)
@@ -131,6 +163,7 @@ pub fn Visit.try_wish(edit self, monster: Monster, trial: Trial) -> Bool {
       and monster.wishes[before.wishes_granted].is_granted_by(monster.tufts, trial))
   claim @wishes_granted == before.wishes_granted + if result { 1 } else { 0 }
   claim identical(@sketches, before.sketches) and @best_stars >= before.best_stars
+  claim if before.fits(monster) { @fits(monster) }
   claim @had_wrong_map == before.had_wrong_map
   claim @had_missed_wish
     == (before.had_missed_wish or (before.phase(monster) == :wishing and not result))
