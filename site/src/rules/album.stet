@@ -30,7 +30,12 @@ pub fn Album.visit(self, number: Int, monster: Monster) -> Visit {
 }
 
 // Makes a move in one monster's visit, and returns what the move does.
-pub fn Album.play<R: Owned>(edit self, number: Int, monster: Monster, move: fn(edit Visit) -> R) -> R {
+pub fn Album.play<R: Owned>(
+  edit self,
+  number: Int,
+  monster: Monster,
+  move: fn(edit Visit) -> R,
+) -> R {
   claim every other: Int { other == number or @saved(other) == (old self).saved(other) }
 
   var visit = @visit(number, monster)
