@@ -123,6 +123,29 @@ test "a wrong map isn't believed because a save calls it confirmed, and nor are 
   expect stars_of(tab, "Pip") == "3 stars"
 }
 
+test "a tab that missed a save catches up, and doesn't try its touches on a wish that it never showed" {
+  (cherry, mango) = (saved_sketch("C2 D2 D3", true), saved_sketch("D2 E2 E3 F2", true))
+  tab = open_save(pip_save(cherry, mango))
+  tab.store(:local, "ticklish-monster", pip_save(cherry, mango, wishes_granted: 1), is_heard: false)
+  tickle(tab, "F2")
+  expect speech(tab) == "Can you raise all my tufts at once?"
+  expect outcome(tab) == "Ready to tickle with a feather on F2."
+  tickle(tab, "C2")
+  expect stars_of(tab, "Pip") == "3 stars"
+}
+
+test "a tab that missed a save doesn't check a map that it never showed" {
+  mango = saved_sketch("D2 E2 E3 F2", true)
+  tab = open_save(pip_save(saved_sketch("C2 D2 D3", false), mango))
+  tab.store(:local, "ticklish-monster", pip_save(saved_sketch("C2", false), mango), is_heard: false)
+  tab.click("Check Cherry's map")
+  expect patches_in(tab, "#map .ticklish") == "C2" and speech(tab).starts_with("Why am I")
+  paint(tab, "D2 D3")
+  tab.click("Check Cherry's map")
+  grant_pip(tab)
+  expect stars_of(tab, "Pip") == "3 stars"
+}
+
 test "the help opens and closes, and leaves the arm as it was" {
   tab = open_game()
   tap_each(tab, "C2")

@@ -117,8 +117,17 @@ pub fn mark_taste(taste: Taste) {
   @album.change(it => it.play(current, subject, saved => saved.mark_taste(tuft, taste)))
 }
 
+// A tab that was asleep may have missed another's save. A star mustn't hang on a map or a wish that
+// the player hasn't seen, so this brings the page up to date, and says whether it was behind.
+fn catch_up() -> Bool {
+  shown = copy @visit
+  @album.read_again()
+  @visit != shown
+}
+
 // If the map is wrong, the trial that shows so is put on the arm.
 pub fn check_map() {
+  if catch_up() { return }
   (current, subject, tuft) = (@number, @monster, @chosen_tuft)
   if @album.change(it => it.play(current, subject, saved => saved.check_map(subject, tuft))) is some(evidence) {
     lay_out(evidence, :surprised(tuft, evidence))
@@ -134,7 +143,7 @@ pub fn open_next_map() {
 }
 
 pub fn tickle() {
-  if not @is_hovering { return }
+  if catch_up() or not @is_hovering { return }
   pattern = @wished else return
   wish = @wish_number
   @bench.cancel()
