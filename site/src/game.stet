@@ -129,7 +129,8 @@ fn catch_up() -> Bool {
 pub fn check_map() {
   if catch_up() { return }
   (current, subject, tuft) = (@number, @monster, @chosen_tuft)
-  if @album.change(it => it.play(current, subject, saved => saved.check_map(subject, tuft))) is some(evidence) {
+  if @album.change(it => it.play(current, subject, saved => saved.check_map(subject, tuft)))
+      is some(evidence) {
     lay_out(evidence, :surprised(tuft, evidence))
   } else if @phase == :mapping {
     @remark = :mapped(tuft)
@@ -148,7 +149,8 @@ pub fn tickle() {
   wish = @wish_number
   @bench.cancel()
   (current, subject, trial) = (@number, @monster, @bench.trial)
-  did_grant = @album.change(it => it.play(current, subject, saved => saved.try_wish(subject, trial)))
+  did_grant =
+    @album.change(it => it.play(current, subject, saved => saved.try_wish(subject, trial)))
   @attempt = Attempt { wish, is_granted: did_grant }
   @remark = if @phase == :finished {
     none

@@ -83,10 +83,18 @@ pub fn saved_sketch(ticklish: Str, is_confirmed: Bool) -> Text {
   zones = skin.patches.map(patch => {
     if skin.patches_named(ticklish).has(patch) { `"ticklish"` } else { `"plain"` }
   })
-  `{"map":{"zones":[` + zones.join(",") + `],"taste":"anything"},"is_confirmed":` + "{is_confirmed}}"
+
+  `{"map":{"zones":[`
+    + zones.join(",")
+    + `],"taste":"anything"},"is_confirmed":`
+    + "{is_confirmed}}"
 }
 
 // A whole save, in which only Pip has been met.
 pub fn pip_save(cherry: Str, mango: Str, wishes_granted: Int = 0) -> Text {
-  `{"visits":[[0,{"sketches":[[0,` + cherry + "],[1,{mango}]]," + `"wishes_granted":` + "{wishes_granted}}]]}"
+  `{"visits":[[0,{"sketches":[[0,`
+    + cherry
+    + "],[1,{mango}]],"
+    + `"wishes_granted":`
+    + "{wishes_granted}}]]}"
 }

@@ -58,7 +58,11 @@ spec fn keeps_other_sketches(before: Visit, after: Visit, tuft: Int) -> Bool {
 // Whether play could have led to this: each confirmed map is right, and no wish was granted early.
 pub spec fn Visit.fits(self, monster: Monster) -> Bool {
   every place, tuft in monster.tufts {
-    if @sketch(place).is_confirmed { @sketch(place).map == tuft.field } else { @wishes_granted == 0 }
+    if @sketch(place).is_confirmed {
+      @sketch(place).map == tuft.field
+    } else {
+      @wishes_granted == 0
+    }
   }
 }
 
