@@ -14,33 +14,76 @@ pub type Bench {
   grip: Grip? = none,
   tried: Set<List<Touch>> = Set(),
 }
+  // There's always room for the sweep's tool, and a touch that's held is on the arm.
+  claim @sweep.fixed.touches.size < 3
+  claim if @grip is some(grip) { @trial.touches.has(grip.touch) }
+  // A trial is noted only while it's on the arm, and is never forgotten.
+  claim every pub method {
+    every trial: Trial {
+      if @has_tried(trial) {
+        (old self).has_tried(trial) or is_permutation(trial.touches, @trial.touches)
+      } else {
+        not (old self).has_tried(trial)
+      }
+    }
+  }
+  claim every pub method { @trial == old @trial or @has_tried(@trial) }
 
-pub fn Bench.new() -> Bench { Bench {} }
+pub fn Bench.new() -> Bench {
+  claim result.trial.touches.is_empty() and every trial: Trial { not result.has_tried(trial) }
+
+  Bench {}
+}
+
+pub fn Bench.has_tried(self, trial: Trial) -> Bool { @tried.has(in_order(trial)) }
 
 pub fn Bench.held_patch(self) -> Patch? { @grip.map(grip => grip.touch.patch) }
 
 // Takes hold of the touch on this patch, or else puts a new one there. Returns false if the arm
 // has no room for it.
 pub fn Bench.press(edit self, patch: Patch, tool: Tool) -> Bool {
+  spec before = old @trial.touches
+  spec is_taken = any touch in before { touch.patch == patch }
+  claim result == (is_taken or before.size < 3)
+  claim @trial.touches
+    == if result and not is_taken { before + [Touch { tool, patch }] } else { before }
+  claim if result { @held_patch() == patch } else { identical(self, old self) }
+
   if @trial.touch_on(patch) is some(touch) {
     @grip = Grip { touch, is_tap: true }
     return true
   }
 
   if @trial.is_full() { return false }
-  @put_down(Touch { tool, patch })
+  @put_down(Touch { tool, patch }, @trial)
   true
 }
 
 // A touch stays where it is when it's dragged over another.
 pub fn Bench.drag_to(edit self, patch: Patch) {
+  spec before = old @trial.touches
+  spec is_free = every touch in before { touch.patch != patch }
+  claim if is_free and old @grip is some(held) {
+    @trial.touches
+      == before.filter(touch => touch.patch != held.touch.patch) + [Touch { ..held.touch, patch }]
+  } else {
+    identical(self, old self)
+  }
+
   grip = @grip else return
   if @trial.touch_on(patch) is not none { return }
-  @trial = @trial.without(grip.touch.patch)
-  @put_down(Touch { ..grip.touch, patch })
+  @put_down(Touch { ..grip.touch, patch }, @trial.without(grip.touch.patch))
 }
 
 pub fn Bench.release(edit self) {
+  spec before = old @trial.touches
+  claim @grip is none
+  claim if old @grip is some(held) and held.is_tap {
+    @trial.touches == before.filter(touch => touch.patch != held.touch.patch)
+  } else {
+    @trial.touches == before
+  }
+
   grip = @grip.take() else return
   if not grip.is_tap { return }
   @trial = @trial.without(grip.touch.patch)
@@ -49,11 +92,17 @@ pub fn Bench.release(edit self) {
 }
 
 // Ends a gesture that was interrupted, and leaves the touch where it is.
-pub fn Bench.cancel(edit self) { @grip = none }
+pub fn Bench.cancel(edit self) {
+  claim @grip is none and @trial == old @trial
+
+  @grip = none
+}
 
 // Replaces all that's on the arm. The sweep goes on with the last touch, or on a bare arm with
 // this tool.
 pub fn Bench.lay_out(edit self, trial: Trial, tool: Tool) {
+  claim @trial == trial and @grip is none
+
   @trial = trial
   @sweep = if trial.touches.last() is some(last) {
     Sweep { fixed: trial.without(last.patch), tool: last.tool }
@@ -68,15 +117,30 @@ pub fn Bench.lay_out(edit self, trial: Trial, tool: Tool) {
 // The patches where the sweep's tool has been, with just these other touches, and the trial that
 // it made at each.
 pub fn Bench.swept(self) -> List<(Patch, Trial)> {
+  claim every mark in result {
+    @has_tried(mark.1)
+      and mark.1.touches == @sweep.fixed.touches + [Touch { tool: @sweep.tool, patch: mark.0 }]
+  }
+
+  // No patch that was tried is left out.
+  claim every patch in skin.patches {
+    trial = @sweep.fixed.plus(Touch { tool: @sweep.tool, patch })
+    if @sweep.fixed.touch_on(patch) is none and @has_tried(trial) {
+      any mark in result { mark.0 == patch }
+    }
+  }
+
   skin.patches
     .filter(patch => @sweep.fixed.touch_on(patch) is none)
     .map(patch => (patch, @sweep.fixed.plus(Touch { tool: @sweep.tool, patch })))
-    .filter(((_, trial)) => @tried.has(in_order(trial)))
+    .filter(((_, trial)) => @has_tried(trial))
 }
 
-fn Bench.put_down(edit self, touch: Touch) {
-  @sweep = Sweep { fixed: @trial, tool: touch.tool }
-  @trial = @trial.plus(touch)
+fn Bench.put_down(edit self, touch: Touch, take others: Trial) {
+  proved require others.touches.size < 3 and others.touch_on(touch.patch) is none
+
+  @sweep = Sweep { fixed: others, tool: touch.tool }
+  @trial = others.plus(touch)
   @grip = Grip { touch, is_tap: false }
   @tried.add(in_order(@trial))
 }
