@@ -14,7 +14,9 @@ table taste_note(taste: Taste) -> Str {
 
 pub view Atlas() {
   <ul class="atlas" aria-label="Maps">
-    for place, tuft in game.monster.tufts key place { <Entry place={place} tuft={tuft}/> }
+    for place, known in game.known key place {
+      if known is some(tuft) { <Entry place={place} tuft={tuft}/> }
+    }
   </ul>
 }
 

@@ -3,13 +3,11 @@ import storage
 import ./remarks { Remark }
 import ./rules/album { Album }
 import ./rules/bench { Bench }
-import ./rules/monster { pattern_from }
 import ./rules/nerve { Taste, Zone }
+import ./rules/sight { Attempt, Sight }
 import ./rules/skin { Patch }
 import ./rules/trial { Tool, Trial }
 import ./rules/visitors
-
-pub data Attempt { wish: Int, is_granted: Bool }
 
 // Another tab may have moved on to a different wish.
 pub live album = storage.slot("ticklish-monster", Album(), on.outside_change: forget_attempt())
@@ -32,27 +30,22 @@ pub var attempt: Attempt? = none
 // What the monster has to say about the last thing that happened, if anything.
 pub var remark: Remark? = none
 
-pub live phase = @visit.phase(@monster)
+live sight = Sight(@monster, @visit, @bench, @chosen_tuft, @attempt)
+
+pub live phase = @sight.phase
+pub live known = @sight.known
+pub live felt = @sight.felt
+pub live standing = @sight.standing
+pub live marks = @sight.marks
+pub live wish_number = @sight.wish_number
+pub live wished = @sight.wished
+
 pub live sketch = @visit.sketch(@chosen_tuft)
-
-// Whether the chosen tuft stood up, at each patch that the sweep has been over.
-pub live marks =
-  @bench.swept().map(((patch, trial)) => (patch, @monster.tufts[@chosen_tuft].rises(trial)))
-
-// For a wish, the touches are held above the skin until the player says so.
 pub live is_hovering = @phase == :wishing and @attempt is none
-pub live felt = if @is_hovering { Trial() } else { @bench.trial }
-pub live standing = pattern_from(@monster.tufts, @felt)
-
-// A wish that has been granted stays in view until the player moves on.
 pub live is_granted = @attempt?.is_granted else false
-pub live wish_number = @attempt?.wish else @visit.wishes_granted
 
-pub live wished = if @phase == :wishing {
-  @monster.wishes.get(@wish_number).map(wish => wish.pattern(@monster.tufts))
-} else {
-  none
-}
+// A result is forgotten as soon as the touches change, so the fur never shows an earlier trial's.
+tested claim if @attempt is some(tried) { tried.trial == @bench.trial }
 
 pub fn meet(next: Size) {
   @album.change(it => it.last_monster = next)
@@ -151,7 +144,7 @@ pub fn tickle() {
   (current, subject, trial) = (@number, @monster, @bench.trial)
   did_grant =
     @album.change(it => it.play(current, subject, saved => saved.try_wish(subject, trial)))
-  @attempt = Attempt { wish, is_granted: did_grant }
+  @attempt = Attempt { wish, trial, is_granted: did_grant }
   @remark = if @phase == :finished {
     none
   } else if did_grant {

@@ -4,7 +4,7 @@ import ./cursor
 import ./game
 import ./honeycomb { Honeycomb }
 import ./rules/monster { tuft_names }
-import ./rules/nerve { Taste, Zone }
+import ./rules/nerve { Taste, Tuft, Zone }
 import ./scene/tufts { tuft_colors }
 import ./words
 
@@ -75,8 +75,8 @@ pub view Mapping() {
       </p>
       <Map name={name}/>
       <p id="legend" class="legend">{words.sweep_legend(game.bench.sweep, name)}</p>
-      if game.sketch.is_confirmed {
-        <Confirmed name={name}/>
+      if game.known[game.chosen_tuft] is some(tuft) {
+        <Confirmed name={name} tuft={tuft}/>
       } else {
         <Brushes/><TasteField name={name}/>
       }
@@ -149,10 +149,10 @@ view TasteField(name: Str) {
 }
 
 // The sums stay hidden until the map is right, since they would give it away.
-view Confirmed(name: Str) {
+view Confirmed(name: Str, tuft: Tuft) {
   <div class="confirmed">
     <strong>"This map is right."</strong>
     <p>"{name} feels this now:"</p>
-    <p id="working">{words.working(game.monster.tufts[game.chosen_tuft], game.bench.trial)}</p>
+    <p id="working">{words.working(tuft, game.felt)}</p>
   </div>
 }

@@ -19,7 +19,7 @@ live scene = Scene {
   notes: if game.phase == :mapping {
     :study(Study { tuft: game.chosen_tuft, map: game.sketch.map, marks: game.marks })
   } else {
-    :atlas(game.monster.tufts.map(tuft => tuft.field))
+    :atlas(game.known.filter_map(tuft => tuft?.field))
   },
   signals: signals(),
   is_cheering: game.is_granted,
@@ -28,8 +28,8 @@ live scene = Scene {
 // A tuft's nerves would give its map away, so they're hidden until that's confirmed.
 fn signals() -> List<Signal> {
   var found = List<Signal>()
-  for place, tuft in game.monster.tufts {
-    if not game.visit.sketch(place).is_confirmed { continue }
+  for place, known in game.known {
+    tuft = known else continue
     for touch in game.felt.touches {
       feeling = tuft.field.feeling_from(touch)
       if feeling.excitement == feeling.calming { continue }

@@ -1,0 +1,128 @@
+// All that the page may show of how a monster feels. The puzzle depends on what this leaves out.
+import ./bench { Bench }
+import ./monster { Monster, Pattern, pattern_from }
+import ./nerve { Tuft }
+import ./skin { Patch }
+import ./trial { Touch, Trial }
+import ./visit { Phase, Visit }
+
+// A press of Tickle: the wish that it was for, and the touches that were on the arm.
+pub data Attempt { wish: Size, trial: Trial, is_granted: Bool }
+
+pub data Sight {
+  phase: Phase,
+  // Each tuft whose map has been confirmed, and none for the others.
+  known: List<Tuft?>,
+  // For a wish, the touches are held above the skin, and aren't felt until the player says so.
+  felt: Trial,
+  standing: Pattern,
+  // Whether the chosen tuft stood up, at each patch that the sweep has been over.
+  marks: List<(Patch, Bool)>,
+  // A wish that has been granted stays in view until the player moves on.
+  wish_number: Size,
+  wished: Pattern?,
+}
+
+pub fn Sight.new(
+  monster: Monster,
+  visit: Visit,
+  bench: Bench,
+  chosen_tuft: Int,
+  attempt: Attempt?,
+) -> Sight {
+  require 0 <= chosen_tuft < monster.tufts.size
+  spec phase_now = visit.phase(monster)
+  claim result.phase == phase_now
+  claim result.known.size == monster.tufts.size and result.standing.size == monster.tufts.size
+  claim every place, tuft in monster.tufts {
+    result.standing[place] == tuft.rises(result.felt)
+      and result.known[place] == if visit.sketch(place).is_confirmed { some(tuft) } else { none }
+  }
+
+  claim if phase_now != :wishing { result.felt == bench.trial and result.wished is none }
+  claim if phase_now == :wishing and attempt is some(tried) { result.felt == tried.trial }
+
+  // The wish that's shown before Tickle is the one that Tickle will judge, and the fur lies flat.
+  claim if phase_now == :wishing and attempt is none {
+    result.wished == monster.wishes[visit.wishes_granted].pattern(monster.tufts)
+      and result.felt.touches.is_empty()
+      and not result.standing.has(true)
+  }
+
+  // A mark says what the chosen tuft did in a trial that has been on the arm.
+  claim every mark in result.marks {
+    swept = bench.sweep.fixed.plus(Touch { tool: bench.sweep.tool, patch: mark.0 })
+    bench.has_tried(swept) and mark.1 == monster.tufts[chosen_tuft].rises(swept)
+  }
+
+  claim if phase_now == :mapping { result.marks.size == bench.swept().size }
+
+  phase = visit.phase(monster)
+  felt = if phase == :wishing { attempt?.trial else Trial() } else { bench.trial }
+  wish_number = attempt?.wish else visit.wishes_granted
+  has_wish = phase == :wishing and wish_number < monster.wishes.size
+  Sight {
+    phase,
+    known: List.filled_by(monster.tufts.size, place => {
+      if visit.sketch(place).is_confirmed { some(monster.tufts[place]) } else { none }
+    }),
+    felt,
+    standing: pattern_from(monster.tufts, felt),
+    marks: if phase == :mapping { marks_of(monster.tufts[chosen_tuft], bench) } else { [] },
+    wish_number,
+    wished: if has_wish { monster.wishes[wish_number].pattern(monster.tufts) } else { none },
+  }
+}
+
+fn marks_of(tuft: Tuft, bench: Bench) -> List<(Patch, Bool)> {
+  bench.swept().map(((patch, trial)) => (patch, tuft.rises(trial)))
+}
+
+// Whether the two have risen alike in each trial that has been on the arm.
+spec fn have_acted_alike(tuft: Tuft, twin: Tuft, bench: Bench) -> Bool {
+  every trial: Trial {
+    if trial == bench.trial or bench.has_tried(trial) { tuft.rises(trial) == twin.rises(trial) }
+  }
+}
+
+// Give the unconfirmed tufts any other zones and tastes that the trials so far allow, and the
+// monster any other wishes. The player sees just the same.
+pub proof fn unconfirmed_zones_are_hidden(
+  monster: Monster,
+  twin: Monster,
+  visit: Visit,
+  bench: Bench,
+  chosen_tuft: Int,
+  attempt: Attempt?,
+) {
+  require 0 <= chosen_tuft < monster.tufts.size and twin.tufts.size == monster.tufts.size
+  require visit.phase(monster) == :mapping
+  require every place, tuft in monster.tufts {
+    if visit.sketch(place).is_confirmed {
+      twin.tufts[place] == tuft
+    } else {
+      have_acted_alike(tuft, twin.tufts[place], bench)
+    }
+  }
+
+  claim Sight(monster, visit, bench, chosen_tuft, attempt)
+    == Sight(twin, visit, bench, chosen_tuft, attempt)
+
+  // The marks agree because each is about a trial that has been on the arm.
+  prove marks_of(monster.tufts[chosen_tuft], bench) == marks_of(twin.tufts[chosen_tuft], bench)
+}
+
+// During the wishes, nothing that's done on the arm changes what's seen. Only Tickle does.
+pub proof fn results_wait_for_tickle(
+  monster: Monster,
+  visit: Visit,
+  bench: Bench,
+  other_bench: Bench,
+  chosen_tuft: Int,
+  attempt: Attempt?,
+) {
+  require 0 <= chosen_tuft < monster.tufts.size and visit.phase(monster) == :wishing
+
+  claim Sight(monster, visit, bench, chosen_tuft, attempt)
+    == Sight(monster, visit, other_bench, chosen_tuft, attempt)
+}
