@@ -23,7 +23,7 @@ view Page() {
       <section class="lab">
         <div id="theater" class="theater">
           <p class="speech" role="status">
-            {remarks.speech(game.monster, game.phase, game.wished, game.remark)}
+            {remarks.speech(game.profile, game.phase, game.wished, game.remark)}
           </p>
           <Stage/>
         </div>

@@ -3,7 +3,7 @@ import ./atlas { Atlas }
 import ./game
 
 pub view Finished() {
-  <h2>"{game.monster.name} is tickled pink!"</h2>
+  <h2>"{game.profile.name} is tickled pink!"</h2>
   <ul class="awards" aria-label="Stars">
     <Award is_earned={true} text="Every wish granted"/>
     <Award is_earned={not game.visit.had_wrong_map} text="No wrong maps"/>

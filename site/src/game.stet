@@ -3,6 +3,7 @@ import storage
 import ./remarks { Remark }
 import ./rules/album { Album }
 import ./rules/bench { Bench }
+import ./rules/monster { Look }
 import ./rules/nerve { Taste, Zone }
 import ./rules/sight { Attempt, Sight }
 import ./rules/skin { Patch }
@@ -15,7 +16,9 @@ pub live album = storage.slot("ticklish-monster", Album(), on.outside_change: fo
 // Each tab has its own monster, and starts with the last one that was met.
 pub var number = @album.value.last_monster
 
-pub live monster = visitors.monster_numbered(@number)
+// The views get only the profile and the sight, so none of them can give the puzzle away.
+live monster = visitors.monster_numbered(@number)
+pub live profile = @monster.profile()
 pub live visit = @album.value.visit(@number, @monster)
 
 pub var bench = Bench()
@@ -47,6 +50,8 @@ pub live is_granted = @attempt?.is_granted else false
 // A result is forgotten as soon as the touches change, so the fur never shows an earlier trial's.
 tested claim if @attempt is some(tried) { tried.trial == @bench.trial }
 
+pub fn look_of(guest: Size) -> Look { visitors.monster_numbered(guest).look }
+
 pub fn meet(next: Size) {
   @album.change(it => it.last_monster = next)
   @number = next
@@ -76,7 +81,7 @@ pub fn press(patch: Patch) {
   }
 
   // The evidence against a map stays up while the player looks into it.
-  if @remark is not some(:surprised(_, _)) { @remark = none }
+  if @remark is not some(:surprised(_, _, _)) { @remark = none }
   @attempt = none
 }
 
@@ -124,7 +129,8 @@ pub fn check_map() {
   (current, subject, tuft) = (@number, @monster, @chosen_tuft)
   if @album.change(it => it.play(current, subject, saved => saved.check_map(subject, tuft)))
       is some(evidence) {
-    lay_out(evidence, :surprised(tuft, evidence))
+    lay_out(evidence, none)
+    @remark = :surprised(tuft, evidence, @standing[tuft])
   } else if @phase == :mapping {
     @remark = :mapped(tuft)
   } else {

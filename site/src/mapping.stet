@@ -49,13 +49,13 @@ fn key_down(event: KeyEvent) {
 pub view Mapping() {
   name = tuft_names[game.chosen_tuft]
 
-  <h2>"Map {game.monster.name}'s tufts"</h2>
-  <p class="advice">{game.monster.advice}</p>
+  <h2>"Map {game.profile.name}'s tufts"</h2>
+  <p class="advice">{game.profile.advice}</p>
   <tabs.Tabs
     id="tufts"
     class="tufts"
     aria-label="Tufts"
-    items={List.filled_by(game.monster.tufts.size, tuft => Int(tuft))}
+    items={List.filled_by(game.profile.thresholds.size, tuft => Int(tuft))}
     selected={game.chosen_tuft}
     on.select={game.choose_tuft(value)}
   >
@@ -70,7 +70,7 @@ pub view Mapping() {
     <div class="sheet" style.--tuft={tuft_colors[game.chosen_tuft]}>
       <p id="threshold">
         "{name} rises at "
-        <strong>{game.monster.tufts[game.chosen_tuft].threshold}</strong>
+        <strong>{game.profile.thresholds[game.chosen_tuft]}</strong>
         " or more."
       </p>
       <Map name={name}/>

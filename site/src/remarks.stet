@@ -1,12 +1,12 @@
 // What the monster says.
-import ./rules/monster { Monster, Pattern, tuft_names }
+import ./rules/monster { Pattern, Profile, tuft_names }
 import ./rules/trial { Trial }
 import ./rules/visit { Phase }
 import ./words
 
 pub type Remark =
   | no_room
-  | surprised(tuft: Int, evidence: Trial)
+  | surprised(tuft: Int, evidence: Trial, did_rise: Bool)
   | mapped(tuft: Int)
   | all_mapped
   | granted
@@ -14,21 +14,20 @@ pub type Remark =
   | hinted(is_whole: Bool)
 
 // The pattern is the one that's being wished for, if any.
-pub fn speech(monster: Monster, phase: Phase, wished: Pattern?, remark: Remark?) -> Text {
+pub fn speech(profile: Profile, phase: Phase, wished: Pattern?, remark: Remark?) -> Text {
   usual = if wished is some(pattern) {
     request(pattern)
   } else if phase == :mapping {
-    monster.greeting
+    profile.greeting
   } else {
-    monster.discovery
+    profile.discovery
   }
 
   said = remark else return usual
   match said {
     :no_room =>
       "Three at once is all I can bear! Drag one somewhere else, or tap it to take it off."
-    :surprised(tuft, evidence) =>
-      surprise(tuft_names[tuft], evidence, monster.tufts[tuft].rises(evidence))
+    :surprised(tuft, evidence, did_rise) => surprise(tuft_names[tuft], evidence, did_rise)
     :mapped(tuft) => "Yes! That's exactly how {tuft_names[tuft]} feels."
     :all_mapped => "That's every tuft mapped! Now I have a wish. {usual}"
     :granted => "Hee hee hee! That's just what I wished for!"

@@ -1,9 +1,8 @@
 // The row of monsters to choose from.
 import browser
 import ./game
-import ./rules/family { family }
+import ./rules/family { family_profiles }
 import ./rules/monster { Look }
-import ./rules/visitors
 import ./scene/face
 
 fn draw_portrait(canvas: HTMLCanvasElement, look: Look) {
@@ -15,12 +14,12 @@ fn draw_portrait(canvas: HTMLCanvasElement, look: Look) {
 }
 
 pub view Roster() {
-  live is_visitor_in = game.number >= family.size
+  live is_visitor_in = game.number >= family_profiles.size
   live guest = if @is_visitor_in { game.number } else { game.album.value.waiting_visitor() }
-  live guest_look = visitors.monster_numbered(@guest).look
+  live guest_look = game.look_of(@guest)
 
   <nav aria-label="Monsters">
-    for number, member in family key number {
+    for number, member in family_profiles key number {
       <Portrait number={number} name={member.name} look={member.look}/>
     }
     <Portrait key={@guest} number={@guest} name="Visitor" look={@guest_look}/>

@@ -9,7 +9,7 @@ import ./scene/picture
 import ./scene/scene { Scene, Signal, Study }
 
 live scene = Scene {
-  look: game.monster.look,
+  look: game.profile.look,
   standing: game.standing,
   touches: game.bench.trial.touches,
   held: game.bench.held_patch(),
@@ -116,7 +116,7 @@ pub view Stage() {
     height={layout.height * picture.pixels_per_unit}
     role="application"
     tabindex="0"
-    aria-label="{game.monster.name}'s arm"
+    aria-label="{game.profile.name}'s arm"
     aria-description="Arrow keys choose a patch. Space puts a touch there, or takes it off. Shift and an arrow key drag it."
     class.over-skin={cursor.patch is not none}
     on.mount={await animate(element)}

@@ -6,9 +6,9 @@ pub view Wishing() {
   is_granted = game.is_granted
   can_tickle = game.is_hovering and not game.bench.trial.touches.is_empty()
 
-  <h2>"Wish {game.wish_number + 1} of {game.monster.wishes.size}"</h2>
+  <h2>"Wish {game.wish_number + 1} of {game.profile.wish_count}"</h2>
   <p class="advice">
-    "Plan with your maps. {game.monster.name} feels nothing until you press Tickle."
+    "Plan with your maps. {game.profile.name} feels nothing until you press Tickle."
     <br/>
     "A feather is worth +2 on ticklish skin, and −1 on calming skin. Ice is the opposite."
   </p>

@@ -1,10 +1,11 @@
 // Six monsters that are made by hand. Each of the first five brings in one idea.
-import ./monster { Look, Monster, Wish }
+import ./monster { Look, Monster, Profile, Wish }
 import ./nerve { Field, Taste, Threshold, Tuft }
 import ./skin { patches_named, ring_around }
 import ./trial { written }
 
-pub const family: List<Monster> = [pip(), bramble(), nib(), swoosh(), mumble(), gran()]
+internal const family: List<Monster> = [pip(), bramble(), nib(), swoosh(), mumble(), gran()]
+pub const family_profiles: List<Profile> = family.map(member => member.profile())
 
 fn bare(spot: Str, threshold: Threshold = 2, taste: Taste = :anything) -> Tuft {
   Tuft { field: Field(patches_named(spot), [], taste), threshold }

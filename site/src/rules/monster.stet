@@ -1,5 +1,5 @@
 // A monster is a row of tufts, and some patterns that it would like to feel.
-import ./nerve { Tuft }
+import ./nerve { Threshold, Tuft }
 import ./surprise { is_fair }
 import ./trial { Trial }
 
@@ -26,6 +26,39 @@ pub data Monster {
   discovery: Text,
   tufts: List<Tuft> where 1 <= it.size <= 5 and it.all(is_fair),
   wishes: List<Wish>,
+}
+
+// What a monster tells anyone, which is all but its zones, its tastes and its wishes.
+pub data Profile {
+  name: Text,
+  look: Look,
+  greeting: Text,
+  advice: Text,
+  discovery: Text,
+  thresholds: List<Threshold>,
+  wish_count: Int,
+}
+
+pub fn Monster.profile(self) -> Profile {
+  claim result.thresholds == @tufts.map(tuft => tuft.threshold)
+    and result.wish_count == @wishes.size
+
+  Profile {
+    name: @name,
+    look: @look,
+    greeting: @greeting,
+    advice: @advice,
+    discovery: @discovery,
+    thresholds: @tufts.map(tuft => tuft.threshold),
+    wish_count: @wishes.size,
+  }
+}
+
+pub proof fn a_profile_gives_nothing_away(monster: Monster, twin: Monster) {
+  require twin == Monster { ..monster, tufts: twin.tufts, wishes: twin.wishes }
+  require twin.tufts.map(tuft => tuft.threshold) == monster.tufts.map(tuft => tuft.threshold)
+  require twin.wishes.size == monster.wishes.size
+  claim twin.profile() == monster.profile()
 }
 
 pub fn pattern_from(tufts: [Tuft], trial: Trial) -> Pattern {
