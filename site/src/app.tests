@@ -1,6 +1,6 @@
 import test_tabs { BrowserTab, css, open_tab, role }
 import ./helpers {
-  arm, center, drag, map_pip, on_arm, open_game, outcome, paint, patches_in, pip_save, saved_sketch,
+  arm, center, drag, map_pip, on_arm, open_game, open_save, outcome, paint, patches_in, pip_save, saved_sketch,
   speech, tap_each, text_of, tickle,
 }
 import ./rules/monster { Monster, tuft_names }
@@ -90,13 +90,6 @@ test "a save that can't be read gives a new game, and one that can't be written 
   tab.set_storage_full(true)
   map_pip(tab)
   expect text_of(tab, "h2") == "Wish 1 of 2"
-}
-
-fn open_save(save: Str) -> BrowserTab {
-  tab = open_game()
-  tab.store(:local, "ticklish-monster", save)
-  tab.reload()
-  tab
 }
 
 test "a save with right maps goes on from the wish that it had reached" {

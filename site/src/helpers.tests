@@ -13,6 +13,13 @@ pub fn open_game() -> BrowserTab {
   tab
 }
 
+pub fn open_save(save: Str) -> BrowserTab {
+  tab = open_game()
+  tab.store(:local, "ticklish-monster", save)
+  tab.reload()
+  tab
+}
+
 pub fn center(name: Str) -> Point { layout.center_of(skin.patches_named(name)[0]) }
 
 // Turns a point of the picture into pixels on the screen.

@@ -1,0 +1,136 @@
+// The page mustn't give the puzzle away. These tests make trials that the player shouldn't be able
+// to tell apart, and compare all the text and the parts of the picture that could show a result.
+import json
+import test_tabs { BrowserTab, css, wait }
+import ./helpers { arm, center, color_at, on_arm, open_save, outcome, speech, tap_each, text_of }
+import ./rules/skin
+import ./scene/layout { Point }
+
+with test_tabs
+
+// Nib's Cherry is ticklish at C2, C3 and D3. Mango is ticklish at D3 and calmed at D2, and Lime is
+// ticklish at F2 and calmed at G2. Nib wishes for Lime, then for Mango, and then for both.
+const nib_number = 2
+
+fn open_nib(maps_done: Int) -> BrowserTab {
+  nib = visitors.monster_numbered(nib_number)
+  var saved = Album()
+  saved.last_monster = nib_number
+  saved.play(nib_number, nib, progress => {
+    for tuft in 0..maps_done {
+      for patch in skin.patches {
+        progress.paint(tuft, patch, nib.tufts[tuft].field.zones[patch])
+      }
+
+      expect progress.check_map(nib, tuft) is none
+    }
+  })
+
+  tab = open_save(json.encode(saved))
+
+  // With this, the picture stays still unless something changes.
+  tab.set_reduced_motion(true)
+  tab
+}
+
+data Glimpse { text: Text, element_count: Int, colors: List<Text> }
+
+// The page, less the name of the patch that's touched. The colors are those of the mouth, and of
+// where each tuft stands and its nerve arrives.
+fn glimpse(tab: BrowserTab, touched: Str) -> Glimpse {
+  wait(100ms)
+  var points: List<Point> = [Point { x: 158.0, y: 245.0 }]
+  for tuft in 0..3 {
+    root = layout.root_of(tuft, 3)
+    points.extend([root + Point { y: -72.0 }, root + Point { y: 24.0 }])
+  }
+
+  Glimpse {
+    text: tab.screen().replace(" on {touched}.", ".").replace("\n{touched}", "\n"),
+    element_count: tab.count(css(".page *:not(.mark)")),
+    colors: points.map(point => color_at(tab, point)),
+  }
+}
+
+// Drags one touch over these patches, and gives what's seen at each.
+fn glimpses_along(tab: BrowserTab, path: Str) -> List<Glimpse> {
+  var seen = List<Glimpse>()
+  for name in path.words() {
+    point = on_arm(tab, center(name))
+    tab.point_at(css(arm), point.x, point.y)
+    if seen.is_empty() { tab.pointer_down() }
+    seen.push(glimpse(tab, name))
+  }
+
+  tab.pointer_up()
+  seen
+}
+
+fn expect_alike(seen: [Glimpse]) {
+  for other in seen[1..] { expect other == seen[0] }
+}
+
+test "a touch that doesn't raise an unconfirmed tuft shows nothing of the zone that it's in" {
+  set_time_limit(120s)
+  tab = open_nib(1)
+  expect_alike(glimpses_along(tab, "A2 D2 G2"))
+  tab.click("Clear")
+  tab.click("Ice cube")
+  seen = glimpses_along(tab, "A2 D2 F2 C2")
+  expect_alike(seen[..3])
+
+  // Cherry has been confirmed, so its nerve does show.
+  expect seen[3].colors != seen[0].colors
+}
+
+test "a right map looks no different from a wrong one until it's checked" {
+  set_time_limit(120s)
+  tab = open_nib(0)
+  tap_each(tab, "C2")
+  var seen = List<Glimpse>()
+  for path in ["C2 C3", "D3", "E3"] {
+    helpers.paint(tab, path)
+    tab.hover("Clear")
+    sample = glimpse(tab, "C2")
+    seen.push(Glimpse { ..sample, text: sample.text.replace("+2 ", "").replace("+2", "") })
+  }
+
+  expect_alike(seen)
+}
+
+test "touches that would grant a wish look like those that wouldn't, before a miss and after" {
+  set_time_limit(120s)
+  tab = open_nib(3)
+  tab.click("Ice cube")
+  seen = glimpses_along(tab, "A2 C2 D2 G2")
+  expect_alike(seen)
+  tab.click("Tickle!")
+  expect glimpse(tab, "G2").colors != seen[0].colors
+  tab.click("Next wish")
+  tab.click("Feather")
+  helpers.tickle(tab, "D3")
+  expect speech(tab) == "Not quite! Cherry stood up."
+  tab.click("Ice cube")
+  expect_alike(glimpses_along(tab, "A2 G2 C2"))
+  tab.click("Tickle!")
+  expect tab.is_visible("Next wish")
+}
+
+test "hints add a touch at a time, and lead to each of Nib's wishes" {
+  set_time_limit(120s)
+  tab = open_nib(3)
+  helpers.tickle(tab, "A4")
+  for i, hints in [1, 2, 3] {
+    if i > 0 { tab.click("Next wish") }
+    for count in 1..=hints {
+      tab.click("Hint")
+      expect text_of(tab, ".count") == "{count} of 3"
+        and outcome(tab).starts_with("Ready to tickle")
+      expect speech(tab).starts_with("Psst! That should do it.") == (count == hints)
+    }
+
+    tab.click("Tickle!")
+  }
+
+  expect text_of(tab, ".earned p") == "Every wish granted | No wrong maps"
+}
