@@ -1,7 +1,7 @@
 import test_tabs { BrowserTab, css, open_tab, role }
 import ./helpers {
-  arm, center, drag, map_pip, on_arm, open_game, open_save, outcome, paint, patches_in, pip_save, saved_sketch,
-  speech, tap_each, text_of, tickle,
+  arm, center, drag, map_pip, on_arm, open_game, open_save, outcome, paint, patches_in, pip_save,
+  saved_sketch, speech, tap_each, text_of, tickle,
 }
 import ./rules/monster { Monster, tuft_names }
 import ./rules/nerve { Zone }

@@ -55,7 +55,9 @@ pub fn Sight.new(
     bench.has_tried(swept) and mark.1 == monster.tufts[chosen_tuft].rises(swept)
   }
 
-  claim if phase_now == :mapping { result.marks.size == bench.swept().size }
+  claim if phase_now == :mapping {
+    result.marks.map(mark => mark.0) == bench.swept().map(mark => mark.0)
+  }
 
   phase = visit.phase(monster)
   felt = if phase == :wishing { attempt?.trial else Trial() } else { bench.trial }
