@@ -6,17 +6,21 @@ import ./trial { Tool, Touch, Trial }
 // Whether three touches are enough to find out all about a tuft. Feathers alone have to be able to
 // raise it. An odd threshold hides the calming zone from feathers, so such a tuft has to feel ice.
 pub fn is_fair(tuft: Tuft) -> Bool {
+  (first, last) = outermost_spots(tuft.field) else return false
+  (tuft.threshold <= 2 or first != last)
+    and (tuft.threshold % 2 == 0 or tuft.field.taste == :anything)
+}
+
+// This isn't a claim on `is_fair`, where it would make the proof of `surprise` five times as slow.
+pub proof fn what_is_fair(tuft: Tuft) {
   spec has_enough_spots = any first: Patch {
     tuft.field.zones[first] == :ticklish
       and (tuft.threshold <= 2
         or any other: Patch { other != first and tuft.field.zones[other] == :ticklish })
   }
 
-  claim result == (has_enough_spots and (tuft.threshold % 2 == 0 or tuft.field.taste == :anything))
-
-  (first, last) = outermost_spots(tuft.field) else return false
-  (tuft.threshold <= 2 or first != last)
-    and (tuft.threshold % 2 == 0 or tuft.field.taste == :anything)
+  claim is_fair(tuft)
+    == (has_enough_spots and (tuft.threshold % 2 == 0 or tuft.field.taste == :anything))
 }
 
 // Gives a trial that the map gets wrong, or none if the map is right.
