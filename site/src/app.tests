@@ -139,6 +139,16 @@ test "a tab that missed a save doesn't check a map that it never showed" {
   expect stars_of(tab, "Pip") == "3 stars"
 }
 
+test "a tab that missed a save doesn't start over on paint that it never showed" {
+  finished =
+    pip_save(saved_sketch("C2 D2 D3", true), saved_sketch("D2 E2 E3 F2", true), wishes_granted: 2)
+  repainted = pip_save(saved_sketch("C2 D2", false), saved_sketch("F2", false))
+  tab = open_save(finished)
+  tab.store(:local, "ticklish-monster", repainted, is_heard: false)
+  tab.click("Start over")
+  expect patches_in(tab, "#map .ticklish") == "C2 D2"
+}
+
 test "the help opens and closes, and leaves the arm as it was" {
   tab = open_game()
   tap_each(tab, "C2")
