@@ -7,10 +7,16 @@ import ./mapping { Mapping }
 import ./remarks
 import ./roster { Roster }
 import ./rules/skin
+import ./rules/visit { Visit }
 import ./sound { SoundSwitch }
 import ./stage { Stage }
 import ./tray { Tray }
 import ./wishing { Wishing }
+
+// A move that can't be undone is only made on a visit that the player has been shown.
+claim before Visit.check_map { game.catch_up returned false }
+claim before Visit.try_wish { game.catch_up returned false }
+claim before Visit.start_over { game.catch_up returned false }
 
 view Page() {
   <div class="page dark">
