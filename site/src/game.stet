@@ -62,6 +62,7 @@ pub fn meet(next: Size) {
 }
 
 pub fn start_over() {
+  if catch_up() { return }
   (current, subject) = (@number, @monster)
   @album.change(it => it.play(current, subject, saved => saved.start_over()))
   meet(current)
@@ -115,8 +116,8 @@ pub fn mark_taste(taste: Taste) {
   @album.change(it => it.play(current, subject, saved => saved.mark_taste(tuft, taste)))
 }
 
-// A tab that was asleep may have missed another's save. A star mustn't hang on a map or a wish that
-// the player hasn't seen, so this brings the page up to date, and says whether it was behind.
+// A tab that was asleep may have missed another's save. Nothing may be judged or wiped that the
+// player hasn't seen, so this brings the page up to date, and says whether it was behind.
 fn catch_up() -> Bool {
   shown = copy @visit
   @album.read_again()
