@@ -83,6 +83,15 @@ test "two tabs that play at once share their progress, and grant each wish once"
   expect text_of(first, "h2") == "Wish 2 of 2"
 }
 
+test "a result stays in view while another tab plays with another monster" {
+  first = open_game()
+  map_pip(first)
+  tickle(first, "D2")
+  second = open_tab("/")
+  second.click("Nib")
+  expect speech(first) == "Not quite! Cherry stood up." and text_of(first, ".verdict") == "✗ | ✓"
+}
+
 test "a save that can't be read gives a new game, and one that can't be written doesn't stop play" {
   tab = open_game()
   tab.store(:local, "ticklish-monster", `{"last_monster":-3}`)
