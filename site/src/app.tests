@@ -92,6 +92,36 @@ test "a result stays in view while another tab plays with another monster" {
   expect speech(first) == "Not quite! Cherry stood up." and text_of(first, ".verdict") == "✗ | ✓"
 }
 
+type Answer = wrong_map | right_map | miss | hint | grant
+
+fn get_answer(tab: BrowserTab, answer: Answer) {
+  if answer is :wrong_map | :right_map {
+    paint(tab, if answer == :right_map { "C2 D2 D3" } else { "C2" })
+    tab.click("Check Cherry's map")
+  } else {
+    map_pip(tab)
+    tickle(tab, if answer == :grant { "F2" } else { "D2" })
+    if answer == :hint { tab.click("Hint") }
+  }
+}
+
+test "another tab's saves take away an answer only when they change that monster's visit" {
+  set_time_limit(180s)
+  first = open_game()
+  get_answer(first, each(Answer.wrong_map, :right_map, :miss, :hint, :grant))
+  answered = first.screen()
+  second = open_game()
+  for _ in 0..2 { second.click("Sound") }
+  second.click("Nib")
+  paint(second, "A1")
+  second.click("Check Cherry's map")
+  expect first.screen() == answered
+
+  repainted = pip_save(saved_sketch("A1", false), saved_sketch("A1", false))
+  first.store(:local, "ticklish-monster", repainted)
+  expect speech(first).starts_with("Why am I")
+}
+
 test "a save that can't be read gives a new game, and one that can't be written doesn't stop play" {
   tab = open_game()
   tab.store(:local, "ticklish-monster", `{"last_monster":-3}`)
