@@ -3,15 +3,15 @@ import storage
 import ./remarks { Remark }
 import ./rules/album { Album }
 import ./rules/bench { Bench }
-import ./rules/monster { Look }
+import ./rules/monster { Look, Monster }
 import ./rules/nerve { Taste, Zone }
 import ./rules/sight { Attempt, Sight }
 import ./rules/skin { Patch }
 import ./rules/trial { Tool, Trial }
+import ./rules/visit { Visit }
 import ./rules/visitors
 
-// Another tab may have moved on to a different wish.
-pub live album = storage.slot("ticklish-monster", Album(), on.outside_change: forget_attempt())
+pub live album = storage.slot("ticklish-monster", Album(), on.outside_change: hear_other_tab())
 
 // Each tab has its own monster, and starts with the last one that was met.
 pub var number = @album.value.last_monster
@@ -32,6 +32,9 @@ pub var attempt: Attempt? = none
 
 // What the monster has to say about the last thing that happened, if anything.
 pub var remark: Remark? = none
+
+// The visit as this tab last left it, which is what the attempt and the remark are about.
+var last_visit = @visit
 
 live sight = Sight(@monster, @visit, @bench, @chosen_tuft, @attempt)
 
@@ -55,22 +58,36 @@ pub fn look_of(guest: Size) -> Look { visitors.monster_numbered(guest).look }
 pub fn meet(next: Size) {
   @album.change(it => it.last_monster = next)
   @number = next
+  @last_visit = @visit
   @bench = Bench()
   @tool = :feather
   @chosen_tuft = @visit.next_unmapped(@monster) else 0
   forget_attempt()
 }
 
+// Makes a move in this monster's visit, and saves it.
+fn play<R: Owned>(move: pure fn(edit Visit, Monster) -> R) -> R {
+  (current, subject) = (@number, @monster)
+  outcome = @album.change(it => it.play(current, subject, saved => move(edit saved, subject)))
+  @last_visit = @visit
+  outcome
+}
+
 pub fn start_over() {
   if catch_up() { return }
-  (current, subject) = (@number, @monster)
-  @album.change(it => it.play(current, subject, saved => saved.start_over()))
-  meet(current)
+  play((saved, _) => saved.start_over())
+  meet(@number)
 }
 
 fn forget_attempt() {
   @attempt = none
   @remark = none
+}
+
+// Another tab may have repainted this monster's map, or moved on to a different wish.
+fn hear_other_tab() {
+  if @visit != @last_visit { forget_attempt() }
+  @last_visit = @visit
 }
 
 pub fn choose_tool(choice: Tool) { @tool = choice }
@@ -107,13 +124,13 @@ pub fn choose_tuft(tuft: Int) {
 
 pub fn paint(patch: Patch, zone: Zone) {
   if @sketch.map.zones[patch] == zone { return }
-  (current, subject, tuft) = (@number, @monster, @chosen_tuft)
-  @album.change(it => it.play(current, subject, saved => saved.paint(tuft, patch, zone)))
+  tuft = @chosen_tuft
+  play((saved, _) => saved.paint(tuft, patch, zone))
 }
 
 pub fn mark_taste(taste: Taste) {
-  (current, subject, tuft) = (@number, @monster, @chosen_tuft)
-  @album.change(it => it.play(current, subject, saved => saved.mark_taste(tuft, taste)))
+  tuft = @chosen_tuft
+  play((saved, _) => saved.mark_taste(tuft, taste))
 }
 
 // A tab that was asleep may have missed another's save. Nothing may be judged or wiped that the
@@ -127,9 +144,8 @@ fn catch_up() -> Bool {
 // If the map is wrong, the trial that shows so is put on the arm.
 pub fn check_map() {
   if catch_up() { return }
-  (current, subject, tuft) = (@number, @monster, @chosen_tuft)
-  if @album.change(it => it.play(current, subject, saved => saved.check_map(subject, tuft)))
-      is some(evidence) {
+  tuft = @chosen_tuft
+  if play((saved, subject) => saved.check_map(subject, tuft)) is some(evidence) {
     lay_out(evidence, none)
     @remark = :surprised(tuft, evidence, @standing[tuft])
   } else if @phase == :mapping {
@@ -148,9 +164,8 @@ pub fn tickle() {
   pattern = @wished else return
   wish = @wish_number
   @bench.cancel()
-  (current, subject, trial) = (@number, @monster, @bench.trial)
-  did_grant =
-    @album.change(it => it.play(current, subject, saved => saved.try_wish(subject, trial)))
+  trial = @bench.trial
+  did_grant = play((saved, subject) => saved.try_wish(subject, trial))
   @attempt = Attempt { wish, trial, is_granted: did_grant }
   @remark = if @phase == :finished {
     none
