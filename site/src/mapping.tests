@@ -75,6 +75,28 @@ test "the monster answers a wrong map by showing a trial that goes the other way
   expect tab.count(css("#working")) == 0
 }
 
+test "the monster objects to a map only until it has been repainted to agree with the trial" {
+  tab = open_game()
+  paint(tab, "C2 D2")
+  tab.click("Check Cherry's map")
+  paint(tab, "H4")
+  expect speech(tab).starts_with("Ooh! Your map says Cherry lies flat for a feather on D3.")
+  paint(tab, "D3")
+  expect speech(tab).starts_with("Why am I")
+  expect outcome(tab) == "Cherry stands up for a feather on D3."
+}
+
+test "choosing the right touch settles an objection too" {
+  tab = open_game()
+  paint(tab, "C2 D2 D3")
+  tab.type("Cherry answers to", "strokes_in")
+  tab.click("Check Cherry's map")
+  tab.type("Cherry answers to", "strokes_out")
+  expect speech(tab).starts_with("Ooh! Your map says Cherry lies flat for a feather on C2.")
+  tab.type("Cherry answers to", "anything")
+  expect speech(tab).starts_with("Why am I")
+}
+
 test "a right map is locked, and shows the tuft's sums" {
   tab = open_game()
   paint(tab, "C2 D2 D3")
