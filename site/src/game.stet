@@ -4,7 +4,7 @@ import ./remarks { Remark }
 import ./rules/album { Album }
 import ./rules/bench { Bench }
 import ./rules/monster { Look, Monster }
-import ./rules/nerve { Taste, Zone }
+import ./rules/nerve { Taste, Tuft, Zone }
 import ./rules/sight { Attempt, Sight }
 import ./rules/skin { Patch }
 import ./rules/trial { Tool, Trial }
@@ -52,6 +52,12 @@ pub live is_granted = @attempt?.is_granted else false
 
 // A result is forgotten as soon as the touches change, so the fur never shows an earlier trial's.
 tested claim if @attempt is some(tried) { tried.trial == @bench.trial }
+
+// What the monster says of a map is true of the map as it's painted now.
+tested claim if @remark is some(:surprised(tuft, evidence, did_rise)) {
+  Tuft { ..@monster.tufts[tuft], field: @visit.sketch(tuft).map }.rises(evidence) != did_rise
+    and @monster.tufts[tuft].rises(evidence) == did_rise
+}
 
 pub fn look_of(guest: Size) -> Look { visitors.monster_numbered(guest).look }
 
