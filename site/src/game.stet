@@ -132,11 +132,20 @@ pub fn paint(patch: Patch, zone: Zone) {
   if @sketch.map.zones[patch] == zone { return }
   tuft = @chosen_tuft
   play((saved, _) => saved.paint(tuft, patch, zone))
+  drop_settled_objection()
 }
 
 pub fn mark_taste(taste: Taste) {
   tuft = @chosen_tuft
   play((saved, _) => saved.mark_taste(tuft, taste))
+  drop_settled_objection()
+}
+
+// Once a map agrees with the trial that was shown against it, the monster has no more to say.
+fn drop_settled_objection() {
+  some(:surprised(tuft, evidence, did_rise)) = @remark else return
+  imagined = Tuft { field: @visit.sketch(tuft).map, threshold: @profile.thresholds[tuft] }
+  if imagined.rises(evidence) == did_rise { @remark = none }
 }
 
 // A tab that was asleep may have missed another's save. Nothing may be judged or wiped that the
