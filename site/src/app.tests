@@ -1,4 +1,4 @@
-import test_tabs { BrowserTab, css, open_tab, role }
+import test_tabs { BrowserTab, css, open_tab, role, wait }
 import ./helpers {
   arm, center, drag, map_pip, on_arm, open_game, open_save, outcome, paint, patches_in, pip_save,
   saved_sketch, speech, tap_each, text_of, tickle,
@@ -186,6 +186,34 @@ test "a tab that missed a save doesn't start over on paint that it never showed"
   tab.store(:local, "ticklish-monster", repainted, is_heard: false)
   tab.click("Start over")
   expect patches_in(tab, "#map .ticklish") == "C2 D2"
+}
+
+// Points this far across a button, and as far down it.
+fn point_into(tab: BrowserTab, button: Str, fraction: F64) {
+  size = tab.bounding_box(button)
+  tab.point_at(button, size.width * fraction, size.height * fraction)
+}
+
+test "a double click on Next tuft doesn't check the next map, and lose a star" {
+  tab = open_save(pip_save(saved_sketch("C2 D2 D3", false), saved_sketch("D2", false)))
+  tab.click("Check Cherry's map")
+  point_into(tab, "Next tuft", 0.9)
+  tab.double_click("Next tuft")
+  expect tab.is_visible("Check Mango's map") and speech(tab).starts_with("Why am I")
+}
+
+test "a double click on Next monster doesn't paint the map that takes its place" {
+  tab = open_game()
+  map_pip(tab)
+  grant_pip(tab)
+  tab.double_click("Next monster")
+  expect text_of(tab, "h2") == "Map Bramble's tufts" and patches_in(tab, "#map .ticklish") == ""
+
+  // A later press in the same place is meant.
+  wait(1s)
+  tab.pointer_down()
+  tab.pointer_up()
+  expect tab.count(css("#map .ticklish")) == 1
 }
 
 test "the help opens and closes, and leaves the arm as it was" {
