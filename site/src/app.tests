@@ -1,4 +1,4 @@
-import test_tabs { BrowserTab, css, open_tab, role, wait }
+import test_tabs { BrowserTab, css, open_blank_tab, open_tab, role, wait }
 import ./helpers {
   arm, center, drag, map_pip, on_arm, open_game, open_save, outcome, paint, patches_in, pip_save,
   saved_sketch, speech, tap_each, text_of, tickle,
@@ -214,6 +214,54 @@ test "a double click on Next monster doesn't paint the map that takes its place"
   tab.pointer_down()
   tab.pointer_up()
   expect tab.count(css("#map .ticklish")) == 1
+}
+
+// What's painted and what's touched before each button, on the way through Pip and back.
+const tour: List<(Text, Text, Text)> = [
+  ("C2", "", "Check Cherry's map"),
+  ("D2 D3", "", "Check Cherry's map"),
+  ("", "", "Next tuft"),
+  ("E2 E3 F2", "", "Check Mango's map"),
+  ("", "A1", "Tickle!"),
+  ("", "F2", "Tickle!"),
+  ("", "", "Next wish"),
+  ("", "D2", "Tickle!"),
+  ("", "", "Next monster"),
+  ("", "", "Pip"),
+  ("", "", "Start over"),
+]
+
+fn progress(tab: BrowserTab) -> List<Text> {
+  [
+    text_of(tab, "h2, #threshold, .speech, #outcome"),
+    tab.stored(:local, "ticklish-monster") else "",
+  ]
+}
+
+test "a double click on any button that moves the game on does just what one click does" {
+  set_time_limit(240s)
+  (width, height, fraction) = each((1280, 800, 0.9), (390, 700, 0.5), (660, 360, 0.3))
+  (once, twice) = (open_blank_tab(browser: "once"), open_blank_tab(browser: "twice"))
+  save = pip_save(saved_sketch("", false), saved_sketch("D2", false))
+  for tab in [once, twice] {
+    tab.store(:local, "ticklish-monster", save)
+    tab.set_frame_rate(1)
+    tab.resize(width, height)
+    tab.visit("/")
+  }
+
+  for (painted, touched, button) in tour {
+    for tab in [once, twice] {
+      if not painted.is_empty() { paint(tab, painted) }
+      tap_each(tab, touched)
+      point_into(tab, button, fraction)
+    }
+
+    once.click(button)
+    twice.double_click(button)
+    wait(1s)
+    expect progress(twice) == progress(once)
+  }
 }
 
 test "the help opens and closes, and leaves the arm as it was" {
