@@ -1,6 +1,7 @@
 // The notebook's page for a monster whose wishes have all come true.
 import ./atlas { Atlas }
 import ./game
+import ./step { StepButton }
 
 pub view Finished() {
   <h2>"{game.profile.name} is tickled pink!"</h2>
@@ -10,15 +11,9 @@ pub view Finished() {
     <Award is_earned={not game.visit.had_missed_wish} text="No missed wishes"/>
   </ul>
   <Atlas/>
-
-  // The second half of a double click on Tickle can land on these.
   <div class="actions">
-    <button on.click={if event.click_count < 2 { game.start_over() }}>
-      "Start over"
-    </button>
-    <button class="go" on.click={if event.click_count < 2 { game.meet(game.number + 1) }}>
-      "Next monster"
-    </button>
+    <StepButton on.step={game.start_over()}>"Start over"</StepButton>
+    <StepButton class="go" on.step={game.meet(game.number + 1)}>"Next monster"</StepButton>
   </div>
 }
 

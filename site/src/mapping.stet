@@ -6,6 +6,7 @@ import ./honeycomb { Honeycomb }
 import ./rules/monster { tuft_names }
 import ./rules/nerve { Taste, Tuft, Zone }
 import ./scene/tufts { tuft_colors }
+import ./step { StepButton }
 import ./words
 
 var brush = Zone.ticklish
@@ -80,13 +81,13 @@ pub view Mapping() {
       } else {
         <Brushes/><TasteField name={name}/>
       }
-      <button
+      <StepButton
         class="go"
         disabled={game.sketch.map.patches_in(:ticklish).is_empty()}
-        on.click={if game.sketch.is_confirmed { game.open_next_map() } else { check_map() }}
+        on.step={if game.sketch.is_confirmed { game.open_next_map() } else { check_map() }}
       >
         if game.sketch.is_confirmed { "Next tuft" } else { "Check {name}'s map" }
-      </button>
+      </StepButton>
     </div>
   </tabs.Panel>
 }
@@ -96,7 +97,7 @@ view Map(name: Str) {
   var painting: Int? = none
 
   fn pointer_down(event: PointerEvent) {
-    if event.button != 0 or @painting is not none { return }
+    if event.button != 0 or @painting is not none or step.is_second_half(event) { return }
     @painting = event.id
     pointer_move(event)
   }

@@ -7,6 +7,7 @@ import ./scene/layout { Point }
 import ./scene/motion { Motion }
 import ./scene/picture
 import ./scene/scene { Scene, Signal, Study }
+import ./step
 
 live scene = Scene {
   look: game.profile.look,
@@ -65,7 +66,7 @@ fn patch_under(event: PointerEvent) -> Patch? {
 }
 
 fn pointer_down(event: PointerEvent) {
-  if event.button != 0 or @pressing is not none { return }
+  if event.button != 0 or @pressing is not none or step.is_second_half(event) { return }
   patch = patch_under(event) else return
   @pressing = event.id
   cursor.point_at(patch)

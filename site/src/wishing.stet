@@ -1,6 +1,7 @@
 // The notebook's page for granting wishes.
 import ./atlas { Atlas }
 import ./game
+import ./step { StepButton }
 
 pub view Wishing() {
   is_granted = game.is_granted
@@ -17,14 +18,12 @@ pub view Wishing() {
     if game.visit.had_missed_wish and not is_granted {
       <button on.click={game.give_hint()}>"Hint"</button>
     }
-    <button
+    <StepButton
       class="go"
       disabled={not is_granted and not can_tickle}
-      on.click={
-        if not is_granted { game.tickle() } else if event.click_count < 2 { game.clear_arm() }
-      }
+      on.step={if is_granted { game.clear_arm() } else { game.tickle() }}
     >
       if is_granted { "Next wish" } else { "Tickle!" }
-    </button>
+    </StepButton>
   </div>
 }
