@@ -344,3 +344,11 @@ test "Gran and a visitor can be played to the end, and then a new visitor is wai
   tab.click("Visitor")
   expect text_of(tab, "h2") == "Map {visitors.monster_numbered(7).name}'s tufts"
 }
+
+test "a visitor who was started over is still there, with its paint, after a call on Pip" {
+  tab = open_save(`{"last_monster":6,"visits":[[6,{"best_stars":2}]]}`)
+  paint(tab, "C2")
+  tab.click("Pip")
+  tab.click("Visitor")
+  expect text_of(tab, "h2") == "Map Plondle's tufts" and patches_in(tab, "#map .ticklish") == "C2"
+}
