@@ -3,6 +3,7 @@ import json { Json }
 import ./family { family }
 import ./monster { Monster }
 import ./visit { Stars, Visit }
+import ./visitors { wishes_each }
 
 // A save may have been damaged or edited, so a visit only gets out of here by being rechecked.
 pub type Album {
@@ -46,10 +47,18 @@ pub fn Album.play<R: Owned>(
 
 pub fn Album.best_stars(self, number: Int) -> Stars { @saved(number).best_stars }
 
+// Whether the player has begun on this visitor's maps, and has yet to grant all of its wishes.
+fn Album.is_under_way(self, visitor: Int) -> Bool {
+  @saved(visitor).is_begun() and @saved(visitor).wishes_granted < wishes_each
+}
+
 // The number of the first visitor whose wishes have never been granted.
 pub fn Album.waiting_visitor(self) -> Size {
   claim result >= family.size and @best_stars(result) == 0
   claim every number in family.size..result { @best_stars(number) > 0 }
+
+  // A stranger never takes the place of a visitor whom the player has left partway.
+  claim @is_under_way(result) or every number in family.size..result { not @is_under_way(number) }
 
   var number = family.size
   while @best_stars(number) > 0 { number += 1 }

@@ -51,6 +51,8 @@ pub fn Visit.new() -> Visit { Visit {} }
 
 pub fn Visit.sketch(self, tuft: Int) -> Sketch { @sketches.get(tuft) else Sketch {} }
 
+pub fn Visit.is_begun(self) -> Bool { not @sketches.is_empty() }
+
 spec fn keeps_other_sketches(before: Visit, after: Visit, tuft: Int) -> Bool {
   every other: Int { other == tuft or after.sketch(other) == before.sketch(other) }
 }

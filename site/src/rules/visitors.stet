@@ -7,7 +7,7 @@ import ./skin { Patch }
 import ./surprise { is_fair }
 import ./trial { Tool, Touch, Trial }
 
-const wishes_each = 3
+pub const wishes_each = 3
 const trials_sampled = 1200
 
 const name_starts: List<Text> = ["Wob", "Snor", "Fiz", "Grum", "Bop", "Zig", "Plon", "Tod", "Mog"]
