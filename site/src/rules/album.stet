@@ -52,15 +52,19 @@ fn Album.is_under_way(self, visitor: Int) -> Bool {
   @saved(visitor).is_begun() and @saved(visitor).wishes_granted < wishes_each
 }
 
-// The number of the first visitor whose wishes have never been granted.
+// The latest visitor whom the player has left partway, or else the first who has no stars yet.
 pub fn Album.waiting_visitor(self) -> Size {
-  claim result >= family.size and @best_stars(result) == 0
+  claim result >= family.size and (@best_stars(result) == 0 or @is_under_way(result))
   claim every number in family.size..result { @best_stars(number) > 0 }
 
   // A stranger never takes the place of a visitor whom the player has left partway.
   claim @is_under_way(result) or every number in family.size..result { not @is_under_way(number) }
 
-  var number = family.size
-  while @best_stars(number) > 0 { number += 1 }
-  number
+  var newest = family.size
+  while @best_stars(newest) > 0 { newest += 1 }
+  for number in reverse family.size..=newest {
+    if @is_under_way(number) { return number }
+  }
+
+  newest
 }

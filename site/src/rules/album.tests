@@ -93,3 +93,36 @@ test "two monsters' progress follows a plain model, through a save after every m
     }
   }
 }
+
+fn finish(edit album: Album, number: Int) {
+  guest = visitors.monster_numbered(number)
+  album.play(number, guest, visit => {
+    for place, tuft in guest.tufts {
+      for patch in skin.patches { visit.paint(place, patch, tuft.field.zones[patch]) }
+      visit.mark_taste(place, tuft.field.taste)
+      expect visit.check_map(guest, place) is none
+    }
+
+    for wish in guest.wishes { expect visit.try_wish(guest, wish.example) }
+  })
+}
+
+fn begin(edit album: Album, number: Int) {
+  album.play(number, visitors.monster_numbered(number), visit => visit.paint(0, 0, :ticklish))
+}
+
+test "the visitor who waits is the latest to be left partway, or else a new one" {
+  var album = Album()
+  expect album.waiting_visitor() == 6
+  for number in 6..=7 { finish(edit album, number) }
+  album.play(6, visitors.monster_numbered(6), visit => visit.start_over())
+  expect album.waiting_visitor() == 8
+  begin(edit album, 6)
+  expect album.waiting_visitor() == 6
+  begin(edit album, 8)
+  expect album.waiting_visitor() == 8
+  finish(edit album, 8)
+  expect album.waiting_visitor() == 6
+  finish(edit album, 6)
+  expect album.waiting_visitor() == 9
+}
