@@ -38,6 +38,7 @@ pub fn Album.play<R: Owned>(
   move: fn(edit Visit) -> R,
 ) -> R {
   claim every other: Int { other == number or @saved(other) == (old self).saved(other) }
+  claim @best_stars(number) >= (old self).best_stars(number)
 
   var visit = @visit(number, monster)
   outcome = move(edit visit)

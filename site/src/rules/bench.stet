@@ -48,6 +48,7 @@ pub fn Bench.press(edit self, patch: Patch, tool: Tool) -> Bool {
   claim @trial.touches
     == if result and not is_taken { before + [Touch { tool, patch }] } else { before }
   claim if result { @held_patch() == patch } else { identical(self, old self) }
+  claim if result and @grip is some(held) { held.is_tap == is_taken }
 
   if @trial.touch_on(patch) is some(touch) {
     @grip = Grip { touch, is_tap: true }
@@ -65,7 +66,8 @@ pub fn Bench.drag_to(edit self, patch: Patch) {
   spec is_free = every touch in before { touch.patch != patch }
   claim if is_free and old @grip is some(held) {
     @trial.touches
-      == before.filter(touch => touch.patch != held.touch.patch) + [Touch { ..held.touch, patch }]
+        == before.filter(touch => touch.patch != held.touch.patch) + [Touch { ..held.touch, patch }]
+      and @grip == Grip { touch: Touch { ..held.touch, patch }, is_tap: false }
   } else {
     identical(self, old self)
   }

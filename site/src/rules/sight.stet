@@ -49,6 +49,12 @@ pub fn Sight.new(
       and not result.standing.has(true)
   }
 
+  // After Tickle, it's the one that was judged.
+  claim result.wish_number == if attempt is some(tried) { tried.wish } else { visit.wishes_granted }
+  claim if phase_now == :wishing and attempt is some(tried) and tried.wish < monster.wishes.size {
+    result.wished == monster.wishes[tried.wish].pattern(monster.tufts)
+  }
+
   // A mark says what the chosen tuft did in a trial that has been on the arm.
   claim every mark in result.marks {
     swept = bench.sweep.fixed.plus(Touch { tool: bench.sweep.tool, patch: mark.0 })

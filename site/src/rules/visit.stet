@@ -47,7 +47,13 @@ pub Visit is Json
 
 pub type Phase = mapping | wishing | finished
 
-pub fn Visit.new() -> Visit { Visit {} }
+pub fn Visit.new() -> Visit {
+  claim every tuft: Int { result.sketch(tuft) == Sketch {} }
+  claim result.wishes_granted == 0 and result.best_stars == 0
+  claim not result.had_wrong_map and not result.had_missed_wish
+
+  Visit {}
+}
 
 pub fn Visit.sketch(self, tuft: Int) -> Sketch { @sketches.get(tuft) else Sketch {} }
 
@@ -89,6 +95,10 @@ pub fn Visit.recheck(edit self, monster: Monster) {
 }
 
 pub fn Visit.next_unmapped(self, monster: Monster) -> Int? {
+  claim if result is some(tuft) {
+    0 <= tuft < monster.tufts.size and not @sketch(tuft).is_confirmed
+  }
+
   for tuft in 0..monster.tufts.size {
     if not @sketch(tuft).is_confirmed { return tuft }
   }
