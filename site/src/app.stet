@@ -6,17 +6,27 @@ import ./help { Help }
 import ./mapping { Mapping }
 import ./remarks
 import ./roster { Roster }
+import ./rules/nerve { Field }
+import ./rules/sight { Sight }
 import ./rules/skin
 import ./rules/visit { Visit }
+import ./rules/visitors
 import ./sound { SoundSwitch }
 import ./stage { Stage }
 import ./tray { Tray }
 import ./wishing { Wishing }
+import ./words
 
 // A move that can't be undone is only made on a visit that the player has been shown.
 claim before Visit.check_map { game.catch_up returned false }
 claim before Visit.try_wish { game.catch_up returned false }
 claim before Visit.start_over { game.catch_up returned false }
+
+// Only these may work out what a tuft feels, or a view could show a wish's result before Tickle.
+claim never uses Field.feeling_from except [
+  Sight.new, Visit.check_map, Visit.try_wish, visitors.visitor, game.drop_settled_objection,
+  game.is_true_objection, stage.signals, words.working,
+]
 
 view Page() {
   <div class="page dark">

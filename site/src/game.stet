@@ -55,6 +55,10 @@ tested claim if @attempt is some(tried) { tried.trial == @bench.trial }
 
 // What the monster says of a map is true of the map as it's painted now.
 tested claim if @remark is some(:surprised(tuft, evidence, did_rise)) {
+  is_true_objection(tuft, evidence, did_rise)
+}
+
+fn is_true_objection(tuft: Int, evidence: Trial, did_rise: Bool) -> Bool {
   Tuft { ..@monster.tufts[tuft], field: @visit.sketch(tuft).map }.rises(evidence) != did_rise
     and @monster.tufts[tuft].rises(evidence) == did_rise
 }
