@@ -27,6 +27,11 @@ test "any number gives a visitor that can be played" (number: Int) {
   expect_playable(visitor(number))
 }
 
+// The first tufts that these numbers grow include two that always rise together.
+test "a visitor has three wishes, even if its first tufts make too few patterns" {
+  expect_playable(visitor(each(42_020, 636_024, -396_469_063_287_495)))
+}
+
 // Saves are keyed by a monster's number. If one of the tests below fails, someone's maps and stars
 // would now belong to a different puzzle, so give the new monsters new numbers.
 
