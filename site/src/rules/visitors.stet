@@ -17,6 +17,8 @@ const name_ends: List<Text> = ["ble", "kin", "wick", "bo", "let", "zy", "dle"]
 pub fn monster_numbered(number: Int) -> Monster { family.get(number) else visitor(number) }
 
 fn visitor(number: Int) -> Monster {
+  claim result.wishes.size == wishes_each
+
   var rng = random.new(number)
   tufts = random_tufts(edit rng)
   name =
