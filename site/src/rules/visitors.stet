@@ -19,7 +19,15 @@ pub fn monster_numbered(number: Int) -> Monster { family.get(number) else visito
 fn visitor(number: Int) -> Monster {
   claim result.wishes.size == wishes_each
 
+  // Once in a long while, the tufts are too much alike to make enough patterns.
   var rng = random.new(number)
+  loop {
+    guest = random_visitor(edit rng, number)
+    if guest.wishes.size == wishes_each { return guest }
+  }
+}
+
+fn random_visitor(edit rng: Rng, number: Int) -> Monster {
   tufts = random_tufts(edit rng)
   name =
     name_starts[number.floor_mod(name_starts.size)] + name_ends[number.floor_mod(name_ends.size)]
