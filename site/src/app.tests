@@ -7,6 +7,7 @@ import ./rules/monster { Monster, tuft_names }
 import ./rules/nerve { Zone }
 import ./rules/skin
 import ./rules/visitors
+import ./scene/layout { Point }
 
 with test_tabs
 
@@ -214,6 +215,53 @@ test "a double click on Next monster doesn't paint the map that takes its place"
   tab.pointer_down()
   tab.pointer_up()
   expect tab.count(css("#map .ticklish")) == 1
+}
+
+// Taps a point of the window, whatever has come to be there.
+fn tap_at(tab: BrowserTab, spot: Point) {
+  page = tab.bounding_box(css("html"))
+  tab.finger_down(css("html"), spot.x - page.x, spot.y - page.y)
+  tab.finger_up()
+}
+
+// Taps this far across a button, and as far down it, and gives that point of the window.
+fn tap_into(tab: BrowserTab, button: Str, fraction: F64) -> Point {
+  size = tab.bounding_box(button)
+  within = Point { x: size.width, y: size.height } * fraction
+  tab.finger_down(button, within.x, within.y)
+  corner = tab.bounding_box(button)
+  tab.finger_up()
+  Point { x: corner.x, y: corner.y } + within
+}
+
+test "a double tap on Tickle leaves the result in view, and a later tap moves on" {
+  tab = open_game()
+  tab.resize(390, 800)
+  map_pip(tab)
+  tap_each(tab, "F2")
+  spot = tap_into(tab, "Tickle!", 0.5)
+  wait(120ms)
+  tap_at(tab, spot)
+  expect text_of(tab, "h2") == "Wish 1 of 2"
+  expect outcome(tab) == "Mango stands up for a feather on F2."
+  wait(1s)
+  tap_at(tab, spot)
+  expect text_of(tab, "h2") == "Wish 2 of 2"
+}
+
+test "a double tap on Next tuft doesn't check the next map, and lose a star" {
+  tab = open_save(pip_save(saved_sketch("C2 D2 D3", false), saved_sketch("D2", false)))
+  tab.resize(390, 800)
+  tab.click("Check Cherry's map")
+  wait(1s)
+  spot = tap_into(tab, "Next tuft", 0.9)
+  wait(120ms)
+  tap_at(tab, spot)
+  expect tab.is_visible("Check Mango's map") and speech(tab).starts_with("Why am I")
+  paint(tab, "E2 E3 F2")
+  tab.click("Check Mango's map")
+  grant_pip(tab)
+  expect stars_of(tab, "Pip") == "3 stars"
 }
 
 // What's painted and what's touched before each button, on the way through Pip and back.
