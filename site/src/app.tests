@@ -286,18 +286,20 @@ fn progress(tab: BrowserTab) -> List<Text> {
   ]
 }
 
+fn open_tour(browser: Str, width: Int, height: Int) -> BrowserTab {
+  tab = open_blank_tab(browser: browser)
+  save = pip_save(saved_sketch("", false), saved_sketch("D2", false))
+  tab.store(:local, "ticklish-monster", save)
+  tab.set_frame_rate(1)
+  tab.resize(width, height)
+  tab.visit("/")
+  tab
+}
+
 test "a double click on any button that moves the game on does just what one click does" {
   set_time_limit(240s)
   (width, height, fraction) = each((1280, 800, 0.9), (390, 700, 0.5), (660, 360, 0.3))
-  (once, twice) = (open_blank_tab(browser: "once"), open_blank_tab(browser: "twice"))
-  save = pip_save(saved_sketch("", false), saved_sketch("D2", false))
-  for tab in [once, twice] {
-    tab.store(:local, "ticklish-monster", save)
-    tab.set_frame_rate(1)
-    tab.resize(width, height)
-    tab.visit("/")
-  }
-
+  (once, twice) = (open_tour("once", width, height), open_tour("twice", width, height))
   for (painted, touched, button) in tour {
     for tab in [once, twice] {
       if not painted.is_empty() { paint(tab, painted) }
@@ -310,6 +312,55 @@ test "a double click on any button that moves the game on does just what one cli
     wait(1s)
     expect progress(twice) == progress(once)
   }
+}
+
+// A second tap that drifts may come down on a neighbor, such as Hint or the choice of strokes.
+test "a double tap on any button that moves the game on does just what one tap does" {
+  set_time_limit(240s)
+  (width, height, fraction, drift, gap) = each(
+    (390, 800, 0.9, Point {}, 120ms),
+    (390, 700, 0.03, Point { x: -17.0, y: 8.0 }, 450ms),
+    (660, 360, 0.05, Point { y: -19.0 }, 250ms),
+  )
+  (once, twice) = (open_tour("once", width, height), open_tour("twice", width, height))
+  for (painted, touched, button) in tour {
+    for tab in [once, twice] {
+      if not painted.is_empty() { paint(tab, painted) }
+      tap_each(tab, touched)
+    }
+
+    // A portrait stays where it is, and doesn't move the game on.
+    if button == "Pip" {
+      for tab in [once, twice] { tab.tap(button) }
+      continue
+    }
+
+    _ = tap_into(once, button, fraction)
+    spot = tap_into(twice, button, fraction)
+    wait(gap)
+    tap_at(twice, spot + drift)
+    wait(1s)
+    expect progress(twice) == progress(once) and twice.screen() == once.screen()
+    expect twice.count(css("select:focus")) == 0
+  }
+}
+
+test "a tap counts if it's later or further off, and so does a quick key" {
+  set_time_limit(120s)
+  tab = open_save(pip_save(saved_sketch("C2 D2 D3", true), saved_sketch("D2 E2 E3 F2", true)))
+  tab.resize(390, 800)
+  tap_each(tab, "F2")
+  spot = tap_into(tab, "Tickle!", 0.5)
+  match each("later", "further", "key") {
+    "later" => for _ in 0..2 {
+      wait(270ms)
+      tap_at(tab, spot)
+    }
+    "further" => tap_at(tab, spot + Point { x: 22.0 })
+    else => tab.press_in("Next wish", "enter")
+  }
+
+  expect text_of(tab, "h2") == "Wish 2 of 2"
 }
 
 test "the help opens and closes, and leaves the arm as it was" {
