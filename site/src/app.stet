@@ -13,6 +13,7 @@ import ./rules/visit { Visit }
 import ./rules/visitors
 import ./sound { SoundSwitch }
 import ./stage { Stage }
+import ./step { DoubleTapGuard }
 import ./tray { Tray }
 import ./wishing { Wishing }
 import ./words
@@ -29,7 +30,7 @@ claim never uses Field.feeling_from except [
 ]
 
 view Page() {
-  <div class="page dark">
+  <DoubleTapGuard class="page dark">
     <header>
       <h1>"The Ticklish Monster"</h1>
       <Roster/>
@@ -55,7 +56,7 @@ view Page() {
     </main>
     <Whereabouts/>
     <tooltips.Tooltips/>
-  </div>
+  </DoubleTapGuard>
 }
 
 // Tells a screen reader which patch the cursor is on.

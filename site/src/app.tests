@@ -319,14 +319,17 @@ test "a double tap on any button that moves the game on does just what one tap d
   set_time_limit(240s)
   (width, height, fraction, drift, gap) = each(
     (390, 800, 0.9, Point {}, 120ms),
-    (390, 700, 0.03, Point { x: -17.0, y: 8.0 }, 450ms),
-    (660, 360, 0.05, Point { y: -19.0 }, 250ms),
+    (390, 700, 0.1, Point { x: -17.0, y: 8.0 }, 450ms),
+    (660, 360, 0.1, Point { y: -19.0 }, 250ms),
   )
   (once, twice) = (open_tour("once", width, height), open_tour("twice", width, height))
   for (painted, touched, button) in tour {
     for tab in [once, twice] {
       if not painted.is_empty() { paint(tab, painted) }
       tap_each(tab, touched)
+
+      // The mouse is put aside, or it would point at any patch that scrolled under it.
+      tab.point_at(css("h1"), 1.0, 1.0)
     }
 
     // A portrait stays where it is, and doesn't move the game on.
