@@ -132,6 +132,70 @@ test "a save that can't be read gives a new game, and one that can't be written 
   expect text_of(tab, "h2") == "Wish 1 of 2"
 }
 
+const some_lost = "Some of your saved game couldn't be read."
+const all_lost = "Your saved game couldn't be read, so this is a new one."
+
+fn stored_save(tab: BrowserTab) -> Text { tab.stored(:local, "ticklish-monster") else "" }
+
+// Earns three stars with Pip, paints C2 for Nib, and turns the sound off.
+fn open_played_game() -> BrowserTab {
+  tab = open_game()
+  map_pip(tab)
+  grant_pip(tab)
+  tab.click("Nib")
+  paint(tab, "C2")
+  tab.click("Sound")
+  tab
+}
+
+// Changes a piece of the save, reloads, and gives the damaged text.
+fn damage(tab: BrowserTab, piece: Str, replacement: Str) -> Text {
+  expect stored_save(tab).contains(piece)
+  damaged = stored_save(tab).replace(piece, replacement)
+  tab.store(:local, "ticklish-monster", damaged)
+  tab.reload()
+  damaged
+}
+
+fn is_sound_on(tab: BrowserTab) -> Bool {
+  tab.attribute(role(:button, "Sound"), "aria-pressed") == "true"
+}
+
+test "a bad number in Nib's part of the save starts only Nib afresh, and the page says so" {
+  tab = open_played_game()
+  damaged = damage(tab, `"best_stars":0`, `"best_stars":7`)
+  expect stars_of(tab, "Pip") == "3 stars" and not is_sound_on(tab)
+  expect text_of(tab, "h2") == "Map Nib's tufts" and patches_in(tab, "#map .ticklish") == ""
+  expect tab.is_visible(some_lost)
+  paint(tab, "A1")
+  expect not tab.is_visible(some_lost)
+  tab.reload()
+  expect patches_in(tab, "#map .ticklish") == "A1" and stars_of(tab, "Pip") == "3 stars"
+  expect not tab.is_visible(some_lost)
+  expect tab.stored(:local, "ticklish-monster.unread") == damaged
+}
+
+test "damage to the last monster met, or to the sound setting, loses only that" {
+  tab = open_played_game()
+  (piece, replacement, heading, has_sound) = each(
+    (`"last_monster":2`, `"last_monster":-3`, "Pip is tickled pink!", false),
+    (`"is_muted":true`, `"is_muted":"yes"`, "Map Nib's tufts", true),
+  )
+  _ = damage(tab, piece, replacement)
+  expect text_of(tab, "h2") == heading and is_sound_on(tab) == has_sound
+  expect tab.is_visible(some_lost)
+  tab.click("Nib")
+  expect patches_in(tab, "#map .ticklish") == "C2" and stars_of(tab, "Pip") == "3 stars"
+}
+
+test "text that can't be read at all starts a new game, and the page says so" {
+  tab = open_save(`{"visits":[[0,`)
+  expect text_of(tab, "h2") == "Map Pip's tufts" and tab.is_visible(all_lost)
+  paint(tab, "A1")
+  expect not tab.is_visible(all_lost)
+  expect tab.stored(:local, "ticklish-monster.unread") == `{"visits":[[0,`
+}
+
 test "a save with right maps goes on from the wish that it had reached" {
   save =
     pip_save(saved_sketch("C2 D2 D3", true), saved_sketch("D2 E2 E3 F2", true), wishes_granted: 1)
@@ -280,10 +344,7 @@ const tour: List<(Text, Text, Text)> = [
 ]
 
 fn progress(tab: BrowserTab) -> List<Text> {
-  [
-    text_of(tab, "h2, #threshold, .speech, #outcome"),
-    tab.stored(:local, "ticklish-monster") else "",
-  ]
+  [text_of(tab, "h2, #threshold, .speech, #outcome"), stored_save(tab)]
 }
 
 fn open_tour(browser: Str, width: Int, height: Int) -> BrowserTab {
