@@ -1,3 +1,4 @@
+import json { Tree }
 import ./nerve { Field }
 import ./skin
 import ./trial { Trial }
@@ -125,4 +126,93 @@ test "the visitor who waits is the latest to be left partway, or else a new one"
   expect album.waiting_visitor() == 6
   finish(edit album, 6)
   expect album.waiting_visitor() == 9
+}
+
+// What the page starts from, if this text is saved.
+fn opened(text: Str) -> Album { json.try_decode<Album>(text) else Album() }
+
+// The monsters in `played`, in the order that the save has them.
+const met: List<Int> = [2, 0, 6, 1]
+
+// Nib is painted, Pip is finished, a visitor is started over, and Bramble has had a map refused.
+fn played() -> Album {
+  var album = Album { last_monster: 2, is_muted: true }
+  begin(edit album, 2)
+  for number in [0, 6] { finish(edit album, number) }
+  album.play(6, visitors.monster_numbered(6), visit => visit.start_over())
+  album.play(1, family[1], visit => {
+    for patch in skin.patches { visit.paint(0, patch, family[1].tufts[0].field.zones[patch]) }
+    expect visit.check_map(family[1], 0) is none and visit.check_map(family[1], 1) is not none
+  })
+
+  album
+}
+
+// The path of this value, and of each inside it. One of a map's 32 zones stands for the rest.
+fn paths_in(tree: Tree, path: List<Text>) -> List<List<Text>> {
+  var found: List<List<Text>> = [path]
+  match tree {
+    :list(items) => for i, item in items {
+      if i == 0 or items.size < skin.patch_count { found.append(paths_in(item, path + ["{i}"])) }
+    }
+    :object(fields) => for i, name in fields.names {
+      found.append(paths_in(fields.values[i], path + [name]))
+    }
+    else => {}
+  }
+
+  found
+}
+
+// Puts the junk in place of each value of the save in turn.
+fn expect_damage_to_stay_put(junk: Str) {
+  album = played()
+  whole = json.parse(json.encode(album)).tree()
+  for path in paths_in(whole, []) {
+    if path.is_empty() { continue }
+    var marked = copy whole
+    expect marked.put_at(path.map(step => step[..]), json.from_text("?"))
+    text = marked.json().replace(`"?"`, junk)
+    after = opened(text)
+    expect path[0] == "last_monster" or after.last_monster == 2
+    expect path[0] == "is_muted" or after.is_muted
+    if path == ["visits"] { continue }
+    for place, number in met {
+      if path.get(1) != "{place}" {
+        expect after.saved(number) == album.saved(number)
+      } else if json.try_decode<Album>(text) is none {
+        expect after.saved(number) == Visit()
+      }
+    }
+  }
+}
+
+test "junk in one part of a save costs no other part anything" (junk: json.Sample) {
+  set_time_limit(120s)
+  expect_damage_to_stay_put(junk.tree().json())
+}
+
+test "nor does a number that's out of range, a repeated name or a deep list" {
+  expect_damage_to_stay_put(
+    each(
+      "-3",
+      "7",
+      "1e999",
+      "72057594037927937",
+      `{"best_stars":1,"best_stars":2}`,
+      "[".repeat(20_000) + "]".repeat(20_000),
+    )
+  )
+}
+
+test "a part whose number has turned into another monster's doesn't take that one's place" {
+  album = played()
+  (from, to) = (each(met), each(met))
+
+  // With no map confirmed in either, nothing could tell the visitor's part from Nib's.
+  if from == to or (from, to) == (6, 2) { return }
+  after = opened(json.encode(album).replace("[{from},\{\"sketches", "[{to},\{\"sketches"))
+  for number in met {
+    expect after.saved(number) == if number == from { Visit() } else { album.saved(number) }
+  }
 }
