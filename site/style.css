@@ -100,6 +100,23 @@ html, body { background: #180f33 }
   clip-path: polygon(40% 0, 100% 70%, 0 100%);
 }
 
+/* The notice of a damaged save takes the title's place. There it hides no control, and the map
+   doesn't move under the brush when it goes. */
+.toasts { --toasts-inset: 20px auto auto 20px; width: auto; max-width: calc(100vw - 660px); padding: 0 }
+.page:has(.toast) h1 { opacity: 0 }
+
+.toast {
+  gap: 8px;
+  margin: 0;
+  padding: 4px 6px 4px 10px;
+  border-color: var(--gold);
+  font-size: min(0.95rem, 3.2vw);
+  line-height: 1.2;
+}
+
+/* Its own button dismisses it, so it needs no × as well. */
+.toast > button[aria-label] { display: none }
+
 @media (max-height: 740px) {
   .notebook { gap: 4px; padding-block: 10px 12px }
 }
@@ -109,6 +126,8 @@ html, body { background: #180f33 }
   .page > main { grid-template-columns: minmax(0, 1fr) }
   .page > header > nav { order: 1; width: 100%; justify-content: center }
   .actions { order: -1 }
+  .toasts { --toasts-inset: 3px auto auto 8px; max-width: calc(100vw - 124px) }
+  .toast { padding-block: 0 }
   .notebook { width: min(100%, 560px); margin-inline: auto }
 }
 

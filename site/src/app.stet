@@ -1,3 +1,4 @@
+import widgets/toasts
 import widgets/tooltips
 import ./cursor
 import ./finished { Finished }
@@ -55,6 +56,7 @@ view Page() {
       </aside>
     </main>
     <Whereabouts/>
+    <toasts.ToastList/>
     <tooltips.Tooltips/>
   </DoubleTapGuard>
 }

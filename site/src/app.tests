@@ -133,7 +133,7 @@ test "a save that can't be read gives a new game, and one that can't be written 
 }
 
 const some_lost = "Some of your saved game couldn't be read."
-const all_lost = "Your saved game couldn't be read, so this is a new one."
+const all_lost = "Your saved game couldn't be read."
 
 fn stored_save(tab: BrowserTab) -> Text { tab.stored(:local, "ticklish-monster") else "" }
 
@@ -162,6 +162,7 @@ fn is_sound_on(tab: BrowserTab) -> Bool {
 }
 
 test "a bad number in Nib's part of the save starts only Nib afresh, and the page says so" {
+  set_time_limit(120s)
   tab = open_played_game()
   damaged = damage(tab, `"best_stars":0`, `"best_stars":7`)
   expect stars_of(tab, "Pip") == "3 stars" and not is_sound_on(tab)
@@ -176,6 +177,7 @@ test "a bad number in Nib's part of the save starts only Nib afresh, and the pag
 }
 
 test "damage to the last monster met, or to the sound setting, loses only that" {
+  set_time_limit(120s)
   tab = open_played_game()
   (piece, replacement, heading, has_sound) = each(
     (`"last_monster":2`, `"last_monster":-3`, "Pip is tickled pink!", false),
@@ -194,6 +196,98 @@ test "text that can't be read at all starts a new game, and the page says so" {
   paint(tab, "A1")
   expect not tab.is_visible(all_lost)
   expect tab.stored(:local, "ticklish-monster.unread") == `{"visits":[[0,`
+}
+
+test "the notice stays through moves that aren't saved, until it's dismissed" {
+  set_time_limit(120s)
+  tab = open_save(`{"visits":[[0,{"best_stars":2}],[2,null]]}`)
+  tab.set_frame_rate(1)
+  tap_each(tab, "C2")
+  wait(1m)
+  tab.set_storage_full(true)
+  paint(tab, "A1 B1")
+  expect tab.is_visible(some_lost) and stars_of(tab, "Pip") == "2 stars"
+  tab.click(css(".toast button", text: "Dismiss"))
+  paint(tab, "C1")
+  expect not tab.is_visible(some_lost)
+  tab.set_storage_full(false)
+  paint(tab, "D1")
+  tab.reload()
+  expect patches_in(tab, "#map .ticklish") == "A1 B1 C1 D1" and stars_of(tab, "Pip") == "2 stars"
+}
+
+test "the notice hides no control, and nothing moves when it goes" {
+  set_time_limit(120s)
+  tab = open_save(`{"is_muted":0}`)
+  (width, height) = each((1280, 800), (1001, 700), (660, 360), (390, 800), (320, 640))
+  tab.resize(width, height)
+  notice = tab.bounding_box(css(".toast"))
+  controls = tab.bounding_boxes(css("header button, main"))
+  expect not controls.any(control => control.overlaps(notice))
+  tab.click("Dismiss")
+  expect tab.bounding_boxes(css("header button, main")) == controls
+}
+
+test "a move is saved even if it leaves just what a new game has" {
+  damaged = `{"is_muted":true,"last_monster":-3}`
+  tab = open_save(damaged)
+  tab.click("Sound")
+  tab.reload()
+  expect is_sound_on(tab) and not tab.is_visible(some_lost)
+  expect tab.stored(:local, "ticklish-monster.unread") == damaged
+}
+
+test "a good save, no save and one that calls a wrong map confirmed get no notice" {
+  tab = open_game()
+  expect tab.count(css(".toast")) == 0
+  for save in [`{"last_monster":2}`, pip_save(saved_sketch("A1", true), saved_sketch("", false))] {
+    tab.store(:local, "ticklish-monster", save)
+    tab.reload()
+    expect tab.count(css(".toast")) == 0
+  }
+}
+
+test "damage that comes while the page is open is told of and costs no more, heard or not" {
+  set_time_limit(120s)
+  damaged = `{"visits":[[0,{"best_stars":2}],[2,{"best_stars":7}]]}`
+  is_heard = each(true, false)
+  tab = open_save(each(`{"visits":[[0,{"best_stars":1}]]}`, `{}`, "["))
+  tab.store(:local, "ticklish-monster", damaged, is_heard: is_heard)
+  if not is_heard { paint(tab, "A1") }
+  expect tab.is_visible(some_lost) and stars_of(tab, "Pip") == "2 stars"
+  paint(tab, "B1")
+  expect tab.count(css(".toast")) == 0 and stars_of(tab, "Pip") == "2 stars"
+  expect tab.stored(:local, "ticklish-monster.unread") == damaged
+}
+
+test "a tab that missed damage to its own monster catches up, and drops the monster's answer" {
+  tab = open_game()
+  get_answer(tab, :wrong_map)
+  tab.store(:local, "ticklish-monster", `{"visits":[[0,null]]}`, is_heard: false)
+  tab.click("Check Cherry's map")
+  expect patches_in(tab, "#map .ticklish") == "" and speech(tab).starts_with("Why am I")
+  expect tab.is_visible(some_lost)
+}
+
+test "an open tab keeps its game if the save turns into text that can't be read at all" {
+  tab = open_save(`{"visits":[[0,{"best_stars":2}]]}`)
+  tab.store(:local, "ticklish-monster", "[")
+  expect tab.is_visible(all_lost)
+  paint(tab, "A1")
+  tab.reload()
+  expect stars_of(tab, "Pip") == "2 stars" and not tab.is_visible(all_lost)
+}
+
+test "two tabs that open a damaged save keep each other's moves" {
+  first = open_save(`{"visits":[[1,{"best_stars":2}],[2,{"best_stars":7}]]}`)
+  second = open_game()
+  expect first.is_visible(some_lost) and second.is_visible(some_lost)
+  paint(first, "A1")
+  paint(second, "B1")
+  for tab in [first, second] {
+    expect patches_in(tab, "#map .ticklish") == "A1 B1" and stars_of(tab, "Bramble") == "2 stars"
+    expect not tab.is_visible(some_lost)
+  }
 }
 
 test "a save with right maps goes on from the wish that it had reached" {

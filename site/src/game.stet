@@ -1,7 +1,5 @@
 // The state of the game, and the things that a player can do to it.
-import storage
 import ./remarks { Remark }
-import ./rules/album { Album }
 import ./rules/bench { Bench }
 import ./rules/monster { Look, Monster }
 import ./rules/nerve { Taste, Tuft, Zone }
@@ -10,16 +8,15 @@ import ./rules/skin { Patch }
 import ./rules/trial { Tool, Trial }
 import ./rules/visit { Visit }
 import ./rules/visitors
-
-pub live album = storage.slot("ticklish-monster", Album(), on.outside_change: hear_other_tab())
+import ./save
 
 // Each tab has its own monster, and starts with the last one that was met.
-pub var number = @album.value.last_monster
+pub var number = save.album.last_monster
 
 // The views get only the profile and the sight, so none of them can give the puzzle away.
 live monster = visitors.monster_numbered(@number)
 pub live profile = @monster.profile()
-pub live visit = @album.value.visit(@number, @monster)
+pub live visit = save.album.visit(@number, @monster)
 
 pub var bench = Bench()
 pub var tool = Tool.feather
@@ -66,7 +63,7 @@ fn is_true_objection(tuft: Int, evidence: Trial, did_rise: Bool) -> Bool {
 pub fn look_of(guest: Size) -> Look { visitors.monster_numbered(guest).look }
 
 pub fn meet(next: Size) {
-  @album.change(it => it.last_monster = next)
+  save.change(it => it.last_monster = next)
   @number = next
   @last_visit = @visit
   @bench = Bench()
@@ -78,7 +75,7 @@ pub fn meet(next: Size) {
 // Makes a move in this monster's visit, and saves it.
 fn play<R: Owned>(move: pure fn(edit Visit, Monster) -> R) -> R {
   (current, subject) = (@number, @monster)
-  outcome = @album.change(it => it.play(current, subject, saved => move(edit saved, subject)))
+  outcome = save.change(it => it.play(current, subject, saved => move(edit saved, subject)))
   @last_visit = @visit
   outcome
 }
@@ -95,7 +92,7 @@ fn forget_attempt() {
 }
 
 // Another tab may have repainted this monster's map, or moved on to a different wish.
-fn hear_other_tab() {
+pub fn hear_other_tab() {
   if @visit != @last_visit { forget_attempt() }
   @last_visit = @visit
 }
@@ -156,7 +153,7 @@ fn drop_settled_objection() {
 // player hasn't seen, so this brings the page up to date, and says whether it was behind.
 fn catch_up() -> Bool {
   shown = copy @visit
-  @album.read_again()
+  save.read_again()
   @visit != shown
 }
 
@@ -201,4 +198,4 @@ pub fn give_hint() {
   lay_out(hint, :hinted(hint == wish.example))
 }
 
-pub fn set_muted(is_muted: Bool) { @album.change(it => it.is_muted = is_muted) }
+pub fn set_muted(is_muted: Bool) { save.change(it => it.is_muted = is_muted) }

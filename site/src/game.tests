@@ -3,6 +3,7 @@
 import json
 import test_tabs { BrowserTab, css, wait }
 import ./helpers { arm, center, color_at, on_arm, open_save, outcome, speech, tap_each, text_of }
+import ./rules/album { Album }
 import ./rules/skin
 import ./scene/layout { Point }
 

@@ -3,6 +3,7 @@ import browser
 import ./game
 import ./rules/family { family_profiles }
 import ./rules/monster { Look }
+import ./save
 import ./scene/face
 
 fn draw_portrait(canvas: HTMLCanvasElement, look: Look) {
@@ -15,7 +16,7 @@ fn draw_portrait(canvas: HTMLCanvasElement, look: Look) {
 
 pub view Roster() {
   live is_visitor_in = game.number >= family_profiles.size
-  live guest = if @is_visitor_in { game.number } else { game.album.value.waiting_visitor() }
+  live guest = if @is_visitor_in { game.number } else { save.album.waiting_visitor() }
   live guest_look = game.look_of(@guest)
 
   <nav aria-label="Monsters">
@@ -27,7 +28,7 @@ pub view Roster() {
 }
 
 view Portrait(number: Size, name: Str, look: Look) {
-  stars = game.album.value.best_stars(number)
+  stars = save.album.best_stars(number)
 
   <button
     class="plain"

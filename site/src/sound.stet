@@ -2,6 +2,7 @@
 import browser
 import icons { Icon }
 import ./game
+import ./save
 
 // These make a pentatonic scale, so that any pattern is a pleasant chord.
 const frequencies = [392.0, 440.0, 523.25, 587.33, 659.25]
@@ -31,7 +32,7 @@ task fanfare {
 }
 
 fn chirp(frequency: F64, delay: F64) {
-  if game.album.value.is_muted { return }
+  if save.album.is_muted { return }
   if @audio is none and window.supports("AudioContext") { @audio = AudioContext() }
   context = @audio else return
   start = context.current_time + delay
@@ -49,7 +50,7 @@ fn chirp(frequency: F64, delay: F64) {
 }
 
 pub view SoundSwitch() {
-  is_muted = game.album.value.is_muted
+  is_muted = save.album.is_muted
 
   <button
     class="ghost icon"

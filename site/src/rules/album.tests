@@ -129,7 +129,7 @@ test "the visitor who waits is the latest to be left partway, or else a new one"
 }
 
 // What the page starts from, if this text is saved.
-fn opened(text: Str) -> Album { json.try_decode<Album>(text) else Album() }
+fn opened(text: Str) -> Album { json.try_decode<Album>(text) else rescue(text) else Album() }
 
 // The monsters in `played`, in the order that the save has them.
 const met: List<Int> = [2, 0, 6, 1]
@@ -169,7 +169,12 @@ fn expect_damage_to_stay_put(junk: Str) {
   album = played()
   whole = json.parse(json.encode(album)).tree()
   for path in paths_in(whole, []) {
-    if path.is_empty() { continue }
+    // A number that turns into another monster's has a test of its own.
+    is_number = path.size == 3 and path[2] == "0"
+    if path.is_empty() or (is_number and met.any(number => json.try_decode<Int>(junk) == number)) {
+      continue
+    }
+
     var marked = copy whole
     expect marked.put_at(path.map(step => step[..]), json.from_text("?"))
     text = marked.json().replace(`"?"`, junk)
@@ -208,11 +213,13 @@ test "nor does a number that's out of range, a repeated name or a deep list" {
 test "a part whose number has turned into another monster's doesn't take that one's place" {
   album = played()
   (from, to) = (each(met), each(met))
-
-  // With no map confirmed in either, nothing could tell the visitor's part from Nib's.
-  if from == to or (from, to) == (6, 2) { return }
+  if from == to { return }
   after = opened(json.encode(album).replace("[{from},\{\"sketches", "[{to},\{\"sketches"))
+  expect after.saved(from) == Visit()
+
+  // With no map confirmed in either, nothing tells the visitor's part from Nib's, so the stars win.
+  expect after.saved(to) == album.saved(if (from, to) == (6, 2) { from } else { to })
   for number in met {
-    expect after.saved(number) == if number == from { Visit() } else { album.saved(number) }
+    if number != from and number != to { expect after.saved(number) == album.saved(number) }
   }
 }

@@ -1,0 +1,70 @@
+// The album as the browser keeps it, and the notice that it's damaged.
+import storage
+import widgets/toasts
+import ./game
+import ./rules/album { Album, rescue }
+
+const save_key = "ticklish-monster"
+
+live slot = storage.slot(save_key, Album(), on.outside_change: read_again())
+
+// The slot tells of no change if it can read neither the old text nor the new.
+live watcher = storage.watch(save_key, on.outside_change: read_again())
+
+// A damaged save stays as it is until the next move, when the slot puts its text aside.
+var damaged_text = unreadable_text()
+
+// What could be read of that text, until a move hands it to the slot.
+var rescued = rescued_album()
+
+pub live album = @rescued else @slot.value
+
+var notice = damage_notice()
+
+// A tab that missed the damage comes on it in a move, which mustn't take the notice away unseen.
+var is_notice_seen = false
+
+task show_notice {
+  restart on @notice, @damaged_text
+
+  text = @notice else return
+  @is_notice_seen = true
+  _ = await toasts.show_with_button(text, "Dismiss", kind: :warning, duration: 0s)
+}
+
+fn unreadable_text() -> Text? {
+  if @slot.is_unreadable { Storage.get(:local, save_key) } else { none }
+}
+
+fn rescued_album() -> Album? { rescue(try @damaged_text) }
+
+fn damage_notice() -> Text? {
+  if @damaged_text is none { return none }
+  "{if @rescued is none { "Your" } else { "Some of your" }} saved game couldn't be read."
+}
+
+pub fn read_again() {
+  @slot.read_again()
+  text = unreadable_text()
+  if text != @damaged_text {
+    @damaged_text = text
+    @rescued = rescued_album()
+    @notice = damage_notice()
+    @is_notice_seen = false
+  }
+
+  game.hear_other_tab()
+}
+
+// Makes a move in the newest album, and saves it.
+pub fn change<R: Owned>(move: pure fn(edit Album) -> R) -> R {
+  read_again()
+  if @rescued.take() is some(kept) { @slot.set(kept) }
+  outcome = @slot.change(move)
+  if not @slot.has_failed and not @slot.is_unreadable {
+    @damaged_text = none
+    if @is_notice_seen { @notice = none }
+  }
+
+  outcome
+}
