@@ -13,17 +13,15 @@ with test_tabs
 // ticklish at F2 and calmed at G2. Nib wishes for Lime, then for Mango, and then for both.
 const nib_number = 2
 
-fn open_nib(maps_done: Int) -> BrowserTab {
-  nib = visitors.monster_numbered(nib_number)
+fn open_mapped(number: Size, maps_done: Int) -> BrowserTab {
+  guest = visitors.monster_numbered(number)
   var saved = Album()
-  saved.last_monster = nib_number
-  saved.play(nib_number, nib, progress => {
-    for tuft in 0..maps_done {
-      for patch in skin.patches {
-        progress.paint(tuft, patch, nib.tufts[tuft].field.zones[patch])
-      }
-
-      expect progress.check_map(nib, tuft) is none
+  saved.last_monster = number
+  saved.play(number, guest, progress => {
+    for place, tuft in guest.tufts[..maps_done] {
+      for patch in skin.patches { progress.paint(place, patch, tuft.field.zones[patch]) }
+      progress.mark_taste(place, tuft.field.taste)
+      expect progress.check_map(guest, place) is none
     }
   })
 
@@ -73,7 +71,7 @@ fn expect_alike(seen: [Glimpse]) {
 
 test "a touch that doesn't raise an unconfirmed tuft shows nothing of the zone that it's in" {
   set_time_limit(120s)
-  tab = open_nib(1)
+  tab = open_mapped(nib_number, 1)
   expect_alike(glimpses_along(tab, "A2 D2 G2"))
   tab.click("Clear")
   tab.click("Ice cube")
@@ -86,7 +84,7 @@ test "a touch that doesn't raise an unconfirmed tuft shows nothing of the zone t
 
 test "a right map looks no different from a wrong one until it's checked" {
   set_time_limit(120s)
-  tab = open_nib(0)
+  tab = open_mapped(nib_number, 0)
   tap_each(tab, "C2")
   var seen = List<Glimpse>()
   for path in ["C2 C3", "D3", "E3"] {
@@ -101,7 +99,7 @@ test "a right map looks no different from a wrong one until it's checked" {
 
 test "touches that would grant a wish look like those that wouldn't, before a miss and after" {
   set_time_limit(120s)
-  tab = open_nib(3)
+  tab = open_mapped(nib_number, 3)
   tab.click("Ice cube")
   seen = glimpses_along(tab, "A2 C2 D2 G2")
   expect_alike(seen)
@@ -119,7 +117,7 @@ test "touches that would grant a wish look like those that wouldn't, before a mi
 
 test "hints add a touch at a time, and lead to each of Nib's wishes" {
   set_time_limit(120s)
-  tab = open_nib(3)
+  tab = open_mapped(nib_number, 3)
   helpers.tickle(tab, "A4")
   for i, hints in [1, 2, 3] {
     if i > 0 { tab.click("Next wish") }
@@ -134,4 +132,49 @@ test "hints add a touch at a time, and lead to each of Nib's wishes" {
   }
 
   expect text_of(tab, ".earned p") == "Every wish granted | No wrong maps"
+}
+
+// Misses the visitor's first wish, and takes every hint. Gives what each left on the arm.
+fn hints_for_each_wish(number: Size) -> List<List<Text>> {
+  tab = open_mapped(number, visitors.monster_numbered(number).tufts.size)
+  helpers.tickle(tab, "A1")
+  var all = List<List<Text>>()
+  for wish in 0..3 {
+    if wish > 0 { tab.click("Next wish") }
+    var hints = List<Text>()
+    while hints.size < 4 and speech(tab) != "Psst! That should do it. Press Tickle!" {
+      tab.click("Hint")
+      hints.push(outcome(tab).replace("Ready to tickle with ", ""))
+    }
+
+    all.push(hints)
+    tab.click("Tickle!")
+  }
+
+  expect text_of(tab, "h2").ends_with("is tickled pink!")
+  all
+}
+
+test "Wobwick's hints give no touch that does nothing, and the earlier of two that would do" {
+  set_time_limit(120s)
+  hints = hints_for_each_wish(9)
+  expect hints[0] == ["a stroke to the shoulder on F3."]
+  expect hints[1] == [
+    "a stroke to the shoulder on F3.",
+    "a stroke to the shoulder on F3 and a stroke to the shoulder on D3.",
+  ]
+}
+
+test "Plondle's hints take two touches for one wish, and all three for the next" {
+  set_time_limit(120s)
+  hints = hints_for_each_wish(6)
+  expect hints[1] == [
+    "a stroke to the shoulder on G3.",
+    "a stroke to the shoulder on G3 and a stroke to the shoulder on C2.",
+  ]
+  expect hints[2] == [
+    "a stroke to the shoulder on C3.",
+    "a stroke to the shoulder on C3 and a stroke to the hand on G1.",
+    "a stroke to the shoulder on C3, a stroke to the hand on G1 and a feather on D3.",
+  ]
 }
