@@ -36,3 +36,13 @@ test "a hint keeps each touch's tool, and a feather where the ice should be does
   expect wish.hint_after(written(feathers: "D3", ice: "C2"))
     == written(feathers: "D3", ice: "C2 G2")
 }
+
+test "no hint of the family's has a touch that could be left out" {
+  for member in family {
+    for wish in member.wishes {
+      for touch in wish.example.touches {
+        expect not wish.is_granted_by(member.tufts, wish.example.without(touch.patch))
+      }
+    }
+  }
+}

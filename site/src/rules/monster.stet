@@ -81,6 +81,11 @@ pub fn Wish.is_granted_by(self, tufts: [Tuft], trial: Trial) -> Bool {
   pattern_from(tufts, trial) == @pattern(tufts)
 }
 
+// Whether the wish needs every touch of its example, so that no hint gives one that does nothing.
+pub spec fn Wish.has_none_to_spare(self, tufts: [Tuft]) -> Bool {
+  every touch in @example.touches { not @is_granted_by(tufts, @example.without(touch.patch)) }
+}
+
 // The touches of the example, up to the first that the player doesn't have on the arm yet.
 pub fn Wish.hint_after(self, trial: Trial) -> Trial {
   claim result.touches.size <= @example.touches.size

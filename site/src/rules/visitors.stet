@@ -18,6 +18,7 @@ pub fn monster_numbered(number: Int) -> Monster { family.get(number) else visito
 
 fn visitor(number: Int) -> Monster {
   claim result.wishes.size == wishes_each
+  claim every wish in result.wishes { wish.has_none_to_spare(result.tufts) }
 
   // Once in a long while, the tufts are too much alike to make enough patterns.
   var rng = random.new(number)

@@ -54,10 +54,12 @@ fn puzzle(number: Int) -> List<Text> {
   tufts + ["{guest.name} wishes {wishes.join(" ")}"]
 }
 
+fn digest_of(lines: [Text]) -> Text { codec.hex(sha256.sha256(lines.join("\n"))).first_bytes(16) }
+
 fn digest_of_puzzles(first: Int, last: Int) -> Text {
   var lines = List<Text>()
   for number in first..=last { lines.append(puzzle(number)) }
-  codec.hex(sha256.sha256(lines.join("\n"))).first_bytes(16)
+  digest_of(lines)
 }
 
 test "the first visitor and a far one are the puzzles that they've always been" {
@@ -81,4 +83,19 @@ test "so are the family and the first 300 visitors" {
   set_time_limit(120s)
   expect digest_of_puzzles(0, 5) == "66988bcee221387e"
   expect digest_of_puzzles(6, 305) == "9600c870b9ee5ee0"
+}
+
+// This was worked out from each visitor's three random touches, by trying one, two and then all of
+// them, earliest first. The family's are as they're written.
+test "the hints are the fewest of a monster's own touches, and the earliest in a tie" {
+  set_time_limit(120s)
+  var lines = List<Text>()
+  for number in 0..=305 {
+    for wish in monster_numbered(number).wishes {
+      touches = wish.example.touches.map(touch => "{touch.tool.name} {skin.name_of(touch.patch)}")
+      lines.push(touches.join(", "))
+    }
+  }
+
+  expect digest_of(lines) == "2455c7b9fd8e8f33"
 }
