@@ -86,6 +86,44 @@ pub spec fn Wish.has_none_to_spare(self, tufts: [Tuft]) -> Bool {
   every touch in @example.touches { not @is_granted_by(tufts, @example.without(touch.patch)) }
 }
 
+// If some of the example's touches grant the wish, there are at least as many as in `fewest`.
+spec fn is_no_fewer(wish: Wish, tufts: [Tuft], other: Trial, fewest: Trial) -> Bool {
+  if other.touches.all(touch => wish.example.touches.has(touch))
+      and wish.is_granted_by(tufts, other) {
+    other.touches.size >= fewest.touches.size
+  } else {
+    true
+  }
+}
+
+// The same wish, with the fewest of its touches that still grant it. A tie goes to the earliest.
+pub fn Wish.trimmed(self, tufts: [Tuft]) -> Wish {
+  claim result.pattern(tufts) == @pattern(tufts)
+  claim result.example.touches
+    == @example.touches.filter(touch => result.example.touches.has(touch))
+  claim result.has_none_to_spare(tufts)
+  claim every other: Trial { is_no_fewer(self, tufts, other, result.example) }
+
+  enough = @example.parts().filter(part => @is_granted_by(tufts, part))
+  fewest = enough.min_by(part => part.touches.size) else panic("an example grants its own wish")
+  prove every other: Trial { is_no_fewer(self, tufts, other, fewest) } by {
+    if other.touches.all(touch => @example.touches.has(touch)) {
+      trial.no_choice_is_left_out(@example, other)
+    }
+  }
+
+  prove every touch in fewest.touches {
+    not @is_granted_by(tufts, fewest.without(touch.patch))
+  } by {
+    rest = fewest.without(touch.patch)
+    prove rest.touches.size < fewest.touches.size
+    prove rest.touches.all(kept => @example.touches.has(kept))
+    prove is_no_fewer(self, tufts, rest, fewest)
+  }
+
+  Wish { example: fewest }
+}
+
 // The touches of the example, up to the first that the player doesn't have on the arm yet.
 pub fn Wish.hint_after(self, trial: Trial) -> Trial {
   claim result.touches.size <= @example.touches.size
@@ -111,4 +149,5 @@ pub proof fn every_wish_can_be_granted(wish: Wish, tufts: [Tuft]) {
 // Whatever is on the arm, a player who asks for three hints in a row is left with the wish.
 pub proof fn hints_lead_to_the_wish(wish: Wish, tufts: [Tuft], trial: Trial) {
   claim wish.is_granted_by(tufts, wish.hint_after(wish.hint_after(wish.hint_after(trial))))
+  claim wish.hint_after(wish.hint_after(wish.hint_after(trial))) == wish.example
 }

@@ -44,6 +44,37 @@ pub fn Trial.without(self, patch: Patch) -> Trial {
   Trial { touches: @touches.filter(touch => touch.patch != patch) }
 }
 
+// Every choice of these touches, kept in their order. Among those of one size, the earliest lead.
+pub fn Trial.parts(self) -> List<Trial> {
+  claim result.has(self)
+  claim every part in result {
+    part.touches == @touches.filter(touch => part.touches.has(touch))
+  }
+
+  match @touches {
+    [a, b, c] => [Trial(), alone(a), alone(b), alone(c), pair(a, b), pair(a, c), pair(b, c), self]
+    [a, b] => [Trial(), alone(a), alone(b), self]
+    else => [Trial(), self]
+  }
+}
+
+pub proof fn no_choice_is_left_out(whole: Trial, chosen: Trial) {
+  require chosen.touches.all(touch => whole.touches.has(touch))
+  claim any part in whole.parts() { is_permutation(part.touches, chosen.touches) }
+
+  kept = whole.touches.filter(touch => chosen.touches.has(touch))
+  prove is_permutation(kept, chosen.touches)
+  prove any part in whole.parts() { part.touches == kept }
+}
+
+fn alone(touch: Touch) -> Trial { Trial { touches: [touch] } }
+
+fn pair(first: Touch, second: Touch) -> Trial {
+  proved require first.patch != second.patch
+
+  Trial { touches: [first, second] }
+}
+
 // Makes a trial from patches' names that are written in the source, as in `feathers: "C2 D2"`.
 pub fn written(
   feathers: Str = "",

@@ -101,7 +101,7 @@ fn rare_wishes(edit rng: Rng, tufts: [Tuft]) -> List<Wish> {
 
   var rarest = sightings.values().sorted_by(sighting => sighting.count)
   rarest.truncate(wishes_each)
-  rarest.reversed().map(sighting => Wish { example: sighting.example })
+  rarest.reversed().map(sighting => Wish { example: sighting.example }.trimmed(tufts))
 }
 
 fn random_trial(edit rng: Rng, patches: [Patch]) -> Trial {
