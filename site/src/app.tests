@@ -1,8 +1,10 @@
+import json
 import test_tabs { BrowserTab, css, open_blank_tab, open_tab, role, wait }
 import ./helpers {
   arm, center, drag, map_pip, on_arm, open_game, open_save, outcome, paint, patches_in, pip_save,
   saved_sketch, speech, tap_each, text_of, tickle,
 }
+import ./rules/album { Album }
 import ./rules/monster { Monster, tuft_names }
 import ./rules/nerve { Zone }
 import ./rules/skin
@@ -608,4 +610,15 @@ test "a visitor who was started over is still there, with its paint, after a cal
   tab.click("Pip")
   tab.click("Visitor")
   expect text_of(tab, "h2") == "Map Plondle's tufts" and patches_in(tab, "#map .ticklish") == "C2"
+}
+
+test "Next monster goes round to Pip after the very last, who keeps its stars" {
+  set_time_limit(180s)
+  tab = open_save(`{"last_monster":72057594037927936}`)
+  tab.set_frame_rate(1)
+  solve(tab, visitors.monster_numbered(72_057_594_037_927_936))
+  expect text_of(tab, "h2") == "Boplet is tickled pink!"
+  tab.click("Next monster")
+  expect text_of(tab, "h2") == "Map Pip's tufts"
+  expect json.decode<Album>(stored_save(tab)).best_stars(72_057_594_037_927_936) == 3
 }
