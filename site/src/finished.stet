@@ -1,6 +1,7 @@
 // The notebook's page for a monster whose wishes have all come true.
 import ./atlas { Atlas }
 import ./game
+import ./rules/album
 import ./step { StepButton }
 
 pub view Finished() {
@@ -13,7 +14,9 @@ pub view Finished() {
   <Atlas/>
   <div class="actions">
     <StepButton on.step={game.start_over()}>"Start over"</StepButton>
-    <StepButton class="go" on.step={game.meet(game.number + 1)}>"Next monster"</StepButton>
+    <StepButton class="go" on.step={game.meet(album.number_after(game.number))}>
+      "Next monster"
+    </StepButton>
   </div>
 }
 

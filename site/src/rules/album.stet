@@ -15,6 +15,16 @@ pub type Album {
 
 pub Album is Json
 
+const last_number = 72_057_594_037_927_936
+
+// The monsters go round to Pip after the largest number that a save can hold.
+pub fn number_after(number: Size) -> Size {
+  claim never panics
+  claim result == (number + 1) % (last_number + 1)
+
+  number + 1
+}
+
 pub fn Album.new() -> Album { Album {} }
 
 // Reads a damaged save a part at a time, and leaves out the parts that can't be read. Returns none
