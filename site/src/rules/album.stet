@@ -15,14 +15,12 @@ pub type Album {
 
 pub Album is Json
 
-const last_number = 72_057_594_037_927_936
-
 // The monsters go round to Pip after the largest number that a save can hold.
 pub fn number_after(number: Size) -> Size {
   claim never panics
-  claim result == (number + 1) % (last_number + 1)
+  claim result == if number == 72_057_594_037_927_936 { 0 } else { number + 1 }
 
-  number + 1
+  Size.of(number + 1) else 0
 }
 
 pub fn Album.new() -> Album { Album {} }
