@@ -115,6 +115,31 @@ test "touches that would grant a wish look like those that wouldn't, before a mi
   expect tab.is_visible("Next wish")
 }
 
+// The class and the style of this element and those inside it, apart from the maps' patches.
+fn looks_of(tab: BrowserTab, selector: Str) -> List<Text> {
+  var looks =
+    ["class", "style"].map(name => "{selector}: {tab.attribute(css(selector), name) else ""}")
+  for child in 1..=tab.count(css("{selector} > :not(.patch)")) {
+    looks.append(looks_of(tab, "{selector} > :nth-child({child})"))
+  }
+
+  looks
+}
+
+test "before Tickle, a feather that would raise Mango lights up no more than one that wouldn't" {
+  set_time_limit(120s)
+  tab = open_mapped(0, 2)
+  var seen = List<List<Text>>()
+  for name in ["F2", "A1"] {
+    tap_each(tab, name)
+    expect outcome(tab) == "Ready to tickle with a feather on {name}."
+    seen.push(looks_of(tab, ".notebook"))
+    tab.click("Clear")
+  }
+
+  expect seen[0] == seen[1]
+}
+
 test "hints add a touch at a time, and lead to each of Nib's wishes" {
   set_time_limit(120s)
   tab = open_mapped(nib_number, 3)
