@@ -1,0 +1,280 @@
+#!/usr/bin/env node
+// Until Tickle, the page shows nothing of a wish's result. So two trials that differ only in their
+// patches must change the page in just the same way, once those patches' names are set aside.
+//
+// This is a script because a page test can't list an element's attributes or computed styles.
+import { spawn } from "node:child_process";
+import { once } from "node:events";
+import { mkdtempSync, readFile, rmSync } from "node:fs";
+import { createServer } from "node:http";
+import { tmpdir } from "node:os";
+import { extname, join } from "node:path";
+
+// Each map is its ticklish patches, its calming ones, and what it answers to.
+const pip = { number: 0, maps: [["C2 D2 D3"], ["D2 E2 E3 F2"]] };
+const nib = { number: 2, maps: [["C2 C3 D3"], ["D3", "D2 E3 D4"], ["F2", "F1 G1 E2 G2 F3 G3"]] };
+const swoosh = {
+  number: 3,
+  maps: [
+    ["C2 D2 D3", "", "strokes_out"],
+    ["D2 D3", "D1 E1 C2 E2 E3"],
+    ["D2 E2", "C2 F2 D3 E3 F3", "strokes_in"],
+  ],
+};
+
+// A case's trials have the same tools. The first touches only plain skin, and the last grants the
+// wish. Once a wish has been missed, there's a Hint button too.
+const cases = [
+  { ...pip, wish: 1, tools: ["Feather"], trials: ["A1", "C2", "D2", "F2"] },
+  { ...pip, wish: 2, hasMissed: true, tools: ["Stroke to hand"], trials: ["H4", "E3", "D2"] },
+  { ...nib, wish: 1, tools: ["Ice cube"], trials: ["A2", "F2", "D3", "G2"] },
+  { ...nib, wish: 2, tools: ["Feather", "Ice cube"], trials: ["A1 H4", "F2 D2", "D3 C2"] },
+  {
+    ...nib,
+    wish: 3,
+    hasMissed: true,
+    tools: ["Feather", "Ice cube", "Ice cube"],
+    trials: ["A1 A4 H4", "C2 D3 F2", "D3 C2 G2"],
+  },
+  { ...swoosh, wish: 1, tools: ["Stroke to shoulder"], trials: ["A1", "C2", "D2", "E2"] },
+];
+
+function saveFor({ number, maps, wish, hasMissed = false }) {
+  const patches = [..."1234"].flatMap(row => [..."ABCDEFGH"].map(column => column + row));
+  const sketches = maps.map(([ticklish, calming = "", taste = "anything"], tuft) => {
+    const zoneOf = patch =>
+      ticklish.includes(patch) ? "ticklish" : calming.includes(patch) ? "calming" : "plain";
+    return [tuft, { map: { zones: patches.map(zoneOf), taste }, is_confirmed: true }];
+  });
+  const visit = { sketches, wishes_granted: wish - 1, had_missed_wish: hasMissed };
+  return JSON.stringify({ visits: [[number, visit]], last_monster: number });
+}
+
+// This runs in the page.
+function installProbe() {
+  const arm = () => document.querySelector("#arm");
+  const nameOf = patch => patch.querySelector(".name").textContent;
+  const nextFrame = () => new Promise(requestAnimationFrame);
+
+  // The picture is 1100 units wide, and the maps use the same units.
+  const unit = width => width / 1100;
+  function centerOf(name) {
+    const label = [...document.querySelectorAll(".patch .name")].find(it => it.textContent == name);
+    return { x: +label.getAttribute("x"), y: label.getAttribute("y") - 31 };
+  }
+
+  // Sizes and places are left out, since some patches' names are wider than others.
+  const isPlace = /^(cx|cy|width|height|(block|inline)-size|.*-origin|grid-template-.*)$/;
+  const styleNames = [...getComputedStyle(document.body)]
+    .filter(name => !isPlace.test(name) && !name.startsWith("--"));
+
+  // Every text, class, attribute and computed style, each under a key that says whose it is.
+  function describe(element, path, facts) {
+    const note = (what, value) => facts.set(`${path} ${what}`, value);
+    const texts = [...element.childNodes].filter(node => node.nodeType == Node.TEXT_NODE);
+    note("text", texts.map(node => node.data).join(""));
+    for (const name of element.classList) note(`class ${name}`, "on");
+    for (const { name, value } of element.attributes) {
+      const isPlaceOfTouch = element.matches("circle.touch") && ["cx", "cy"].includes(name);
+      if (name != "class" && !isPlaceOfTouch) note(`attribute ${name}`, value);
+    }
+
+    for (const pseudo of ["", "::before", "::after"]) {
+      const style = getComputedStyle(element, pseudo);
+      if (pseudo && style.content == "none") continue;
+      for (const name of style.display == "none" ? ["display"] : styleNames) {
+        note(`style${pseudo} ${name}`, style.getPropertyValue(name));
+      }
+    }
+
+    for (const [i, child] of [...element.children].entries()) {
+      const step = child.matches(".patch") ? `[${nameOf(child)}]` : `${child.localName}:${i}`;
+      describe(child, `${path}/${step}`, facts);
+    }
+  }
+
+  // Counts the picture's pixels that have changed, away from the touches.
+  function strayPixels(before, after, touched) {
+    const scale = unit(after.width);
+    const centers = touched.map(centerOf);
+    const [old, now] = [before, after].map(image => new Uint32Array(image.data.buffer));
+    let count = 0;
+    for (let i = 0; i < now.length; i++) {
+      if (old[i] == now[i]) continue;
+      const [x, y] = [(i % after.width) / scale, i / after.width / scale];
+      if (centers.every(center => Math.hypot(center.x - x, center.y - y) > 60)) count++;
+    }
+    return count;
+  }
+
+  async function look(touched) {
+    await nextFrame();
+    await nextFrame();
+    for (const animation of document.getAnimations()) animation.finish();
+    const facts = new Map();
+    describe(document.documentElement, "", facts);
+    const picture = arm().getContext("2d").getImageData(0, 0, arm().width, arm().height);
+    return { touched, facts, picture };
+  }
+
+  let bare;
+  const looks = { held: [], "let go": [] };
+  window.probe = {
+    async lookAtBareArm() { bare = await look([]) },
+    async lookAt(moment, touched) { looks[moment].push(await look(touched)) },
+
+    async press(label) {
+      [...document.querySelectorAll("button")].find(it => it.innerText.trim() == label).click();
+      await nextFrame();
+    },
+
+    placeOf(name) {
+      const [box, { x, y }] = [arm().getBoundingClientRect(), centerOf(name)];
+      return { x: box.x + x * unit(box.width), y: box.y + y * unit(box.width) };
+    },
+
+    // Whatever one trial has changed, all of them must have changed alike.
+    leaks(moment) {
+      const hide = (text, { touched }) =>
+        text?.replace(/\b[A-H][1-4]\b/g, name =>
+          touched.includes(name) ? `<touch ${touched.indexOf(name)}>` : name);
+      const show = (key, { touched }) => key.replace(/<touch (\d)>/g, (_, i) => touched[i]);
+      const changed = new Set();
+      const found = [];
+      for (const seen of looks[moment]) {
+        for (const [key, value] of seen.facts) {
+          if (bare.facts.get(key) !== value) changed.add(hide(key, seen));
+        }
+        for (const key of bare.facts.keys()) if (!seen.facts.has(key)) changed.add(hide(key, seen));
+        const count = strayPixels(bare.picture, seen.picture, seen.touched);
+        if (count > 0) found.push(`${count} pixels away from ${seen.touched} have changed`);
+      }
+
+      if (changed.size == 0) found.push("the touches changed nothing, so this saw nothing");
+      for (const key of changed) {
+        const values = looks[moment].map(seen => hide(seen.facts.get(show(key, seen)), seen));
+        if (new Set(values).size > 1) found.push(`${key} is in turn ${JSON.stringify(values)}`);
+      }
+      return found;
+    },
+  };
+}
+
+function serveSite() {
+  const types = { ".html": "text/html", ".js": "text/javascript", ".css": "text/css" };
+  return createServer((request, response) => {
+    const path = new URL(request.url, "http://site").pathname.replace(/\/$/, "/index.html");
+    readFile(join(process.env.SITE, path), (error, body) => {
+      response.writeHead(error ? 404 : 200, { "content-type": types[extname(path)] ?? "" });
+      response.end(body);
+    });
+  }).listen(process.env.PORT, "127.0.0.1");
+}
+
+// Starts Chromium, and gives a function that sends a command to a tab by the DevTools protocol.
+async function openTab(profile) {
+  const flags = ["--headless", "--remote-debugging-pipe", `--user-data-dir=${profile}`];
+  if (process.env.STET_NO_BROWSER_SANDBOX == "1") flags.push("--no-sandbox");
+  const browser = spawn(process.env.CHROME_PATH ?? process.env.CHROME ?? "chromium", flags, {
+    stdio: ["ignore", "ignore", "ignore", "pipe", "pipe"],
+    timeout: 300_000,
+  });
+  const waiting = new Map();
+  let unread = "", lastId = 0, sessionId;
+  browser.stdio[4].setEncoding("utf8").on("data", chunk => {
+    const messages = (unread + chunk).split("\0");
+    unread = messages.pop();
+    for (const message of messages.map(it => JSON.parse(it))) {
+      waiting.get(message.id ?? message.method)?.(message);
+    }
+  });
+
+  const closed = once(browser, "close");
+  const reply = key => Promise.race([
+    new Promise(resolve => waiting.set(key, resolve)),
+    closed.then(() => ({ error: { message: "Chromium has stopped" } })),
+  ]);
+  async function send(method, params = {}) {
+    browser.stdio[3].write(JSON.stringify({ id: ++lastId, method, params, sessionId }) + "\0");
+    const { error, result } = await reply(lastId);
+    const failure = error?.message ?? result.exceptionDetails?.exception.description;
+    if (failure) throw new Error(`${method}: ${failure}`);
+    return result;
+  }
+
+  const { targetId } = await send("Target.createTarget", { url: "about:blank" });
+  ({ sessionId } = await send("Target.attachToTarget", { targetId, flatten: true }));
+  await send("Page.enable");
+  return {
+    send,
+    async visit(url) {
+      await Promise.all([reply("Page.loadEventFired"), send("Page.navigate", { url })]);
+    },
+    async run(code, ...values) {
+      const expression = `(${code})(...${JSON.stringify(values)})`;
+      const options = { expression, awaitPromise: true, returnByValue: true };
+      return (await send("Runtime.evaluate", options)).result.value;
+    },
+    async close() {
+      browser.kill();
+      await closed;
+    },
+  };
+}
+
+async function leaksIn(tab, example) {
+  const probe = (name, ...values) => tab.run((name, rest) => probe[name](...rest), name, values);
+  const mouse = (type, place) =>
+    tab.send("Input.dispatchMouseEvent", { type, ...place, button: "left", clickCount: 1 });
+
+  await tab.run(save => localStorage.setItem("ticklish-monster", save), saveFor(example));
+  await tab.visit(process.env.URL);
+  await tab.run(async () => {
+    while (!document.querySelector(".atlas")) await new Promise(requestAnimationFrame);
+  });
+  await tab.run(installProbe);
+  await probe("lookAtBareArm");
+  for (const trial of example.trials) {
+    await probe("press", "Clear");
+    const touched = trial.split(" ");
+    for (const [i, name] of touched.entries()) {
+      await probe("press", example.tools[i]);
+      const place = await probe("placeOf", name);
+      await mouse("mousePressed", place);
+      if (i == touched.length - 1) await probe("lookAt", "held", touched);
+      await mouse("mouseReleased", place);
+    }
+    await probe("lookAt", "let go", touched);
+  }
+
+  const found = [...await probe("leaks", "held"), ...await probe("leaks", "let go")];
+  await probe("press", "Tickle!");
+  const isGranted = await tab.run(() => /Next wish|tickled pink/.test(document.body.innerText));
+  return isGranted ? found : [...found, "the last trial didn't grant the wish"];
+}
+
+const profile = mkdtempSync(join(tmpdir(), "secrecy-"));
+const server = serveSite();
+const tab = await openTab(profile);
+try {
+  await tab.send("Emulation.setDeviceMetricsOverride", {
+    width: 1280, height: 800, deviceScaleFactor: 1, mobile: false,
+  });
+
+  // With this, the picture stays still unless something changes.
+  await tab.send("Emulation.setEmulatedMedia", {
+    features: [{ name: "prefers-reduced-motion", value: "reduce" }],
+  });
+  await tab.visit(process.env.URL);
+  for (const example of cases) {
+    const found = await leaksIn(tab, example);
+    if (found.length == 0) continue;
+    console.error(`Monster ${example.number}, wish ${example.wish}, on ${example.trials.join(", ")}:`);
+    for (const leak of found.slice(0, 5)) console.error(`  ${leak}`);
+    process.exitCode = 1;
+  }
+} finally {
+  await tab.close();
+  server.close();
+  rmSync(profile, { recursive: true, force: true, maxRetries: 5 });
+}
