@@ -112,14 +112,7 @@ pub fn Wish.trimmed(self, tufts: [Tuft]) -> Wish {
     }
   }
 
-  prove every touch in fewest.touches {
-    not @is_granted_by(tufts, fewest.without(touch.patch))
-  } by {
-    rest = fewest.without(touch.patch)
-    prove rest.touches.size < fewest.touches.size
-    prove rest.touches.all(kept => @example.touches.has(kept))
-    prove is_no_fewer(self, tufts, rest, fewest)
-  }
+  prove every touch in fewest.touches { not @is_granted_by(tufts, fewest.without(touch.patch)) }
 
   Wish { example: fewest }
 }
