@@ -168,7 +168,7 @@ function serveSite() {
       response.writeHead(error ? 404 : 200, { "content-type": types[extname(path)] ?? "" });
       response.end(body);
     });
-  }).listen(process.env.PORT, "127.0.0.1");
+  }).listen(0, "127.0.0.1");
 }
 
 // Starts Chromium, and gives a function that sends a command to a tab by the DevTools protocol.
@@ -222,13 +222,13 @@ async function openTab(profile) {
   };
 }
 
-async function leaksIn(tab, example) {
+async function leaksIn(tab, url, example) {
   const probe = (name, ...values) => tab.run((name, rest) => probe[name](...rest), name, values);
   const mouse = (type, place) =>
     tab.send("Input.dispatchMouseEvent", { type, ...place, button: "left", clickCount: 1 });
 
   await tab.run(save => localStorage.setItem("ticklish-monster", save), saveFor(example));
-  await tab.visit(process.env.URL);
+  await tab.visit(url);
   await tab.run(async () => {
     while (!document.querySelector(".atlas")) await new Promise(requestAnimationFrame);
   });
@@ -255,6 +255,8 @@ async function leaksIn(tab, example) {
 
 const profile = mkdtempSync(join(tmpdir(), "secrecy-"));
 const server = serveSite();
+await once(server, "listening");
+const url = `http://127.0.0.1:${server.address().port}/`;
 const tab = await openTab(profile);
 try {
   await tab.send("Emulation.setDeviceMetricsOverride", {
@@ -265,9 +267,9 @@ try {
   await tab.send("Emulation.setEmulatedMedia", {
     features: [{ name: "prefers-reduced-motion", value: "reduce" }],
   });
-  await tab.visit(process.env.URL);
+  await tab.visit(url);
   for (const example of cases) {
-    const found = await leaksIn(tab, example);
+    const found = await leaksIn(tab, url, example);
     if (found.length == 0) continue;
     console.error(`Monster ${example.number}, wish ${example.wish}, on ${example.trials.join(", ")}:`);
     for (const leak of found.slice(0, 5)) console.error(`  ${leak}`);
