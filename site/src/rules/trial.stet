@@ -4,14 +4,25 @@ import ./skin { Patch }
 pub const max_touches = 3
 
 // A feather can rest on its patch, or stroke it in either direction.
-pub table Tool | label: Str           | noun: Str {
-  feather      | "Feather"            | "a feather"
-  stroke_out   | "Stroke to hand"     | "a stroke to the hand"
-  stroke_in    | "Stroke to shoulder" | "a stroke to the shoulder"
-  ice          | "Ice cube"           | "an ice cube"
+pub table Tool | label: Str           | noun: Str                  | saved_as: Str {
+  feather      | "Feather"            | "a feather"                | "f"
+  stroke_out   | "Stroke to hand"     | "a stroke to the hand"     | "h"
+  stroke_in    | "Stroke to shoulder" | "a stroke to the shoulder" | "s"
+  ice          | "Ice cube"           | "an ice cube"              | "i"
 }
 
 pub data Touch { tool: Tool, patch: Patch }
+
+// Each touch has a number of its own, which is its place in `all_touches`.
+fn Touch.number(self) -> Int { Int(@tool) * skin.patch_count + @patch }
+
+const all_touches: List<Touch> =
+  Tool.all.flat_map(tool => skin.patches.map(patch => Touch { tool, patch }))
+
+const touch_names: List<Text> =
+  all_touches.map(touch => "{touch.tool.saved_as}{skin.name_of(touch.patch)}")
+
+const touches_by_name = Map.of(all_touches, touch => (touch_names[touch.number()], touch))
 
 // Every Trial is legal: it has at most three touches, and no two of them share a patch.
 pub type Trial { pub readonly touches: List<Touch> }
@@ -42,6 +53,25 @@ pub fn Trial.without(self, patch: Patch) -> Trial {
   claim result.touches == @touches.filter(touch => touch.patch != patch)
 
   Trial { touches: @touches.filter(touch => touch.patch != patch) }
+}
+
+// A number that stands for these touches, whichever was put down first.
+pub fn Trial.key(self) -> Int {
+  match @touches {
+    [a, b, c] => key_of(a.number() + 1, b.number() + 1, c.number() + 1)
+    [a, b] => key_of(a.number() + 1, b.number() + 1, 0)
+    [a] => key_of(a.number() + 1, 0, 0)
+    else => 0
+  }
+}
+
+fn key_of(a: Int, b: Int, c: Int) -> Int {
+  (low, high) = (min(a, min(b, c)), max(a, max(b, c)))
+  (low * 256 + (a + b + c - low - high)) * 256 + high
+}
+
+pub proof fn keys_tell_trials_apart(first: Trial, second: Trial) {
+  claim (first.key() == second.key()) == is_permutation(first.touches, second.touches)
 }
 
 // Every choice of these touches, kept in their order. Among those of one size, the earliest lead.
@@ -93,4 +123,20 @@ pub fn written(
   }
 
   trial
+}
+
+// A save has thousands of trials, so each is a short text, such as "fC2 iD3".
+pub Trial is Shown, FromText {
+  fn text(self) -> Text { @touches.map(touch => touch_names[touch.number()]).join(" ") }
+
+  fn read(text: Str) -> Trial? {
+    var trial = Trial()
+    for name in text.words() {
+      touch = try touches_by_name.get(name)
+      if trial.is_full() or trial.touch_on(touch.patch) is not none { return none }
+      trial = trial.plus(touch)
+    }
+
+    trial
+  }
 }

@@ -1,0 +1,47 @@
+import ./skin
+import ./trial { Touch, written }
+
+fn noted(trials: [Trial]) -> Notebook {
+  var notebook = Notebook()
+  for trial in trials { notebook.note(trial) }
+  notebook
+}
+
+test "the same touches in any order are one note, which becomes the latest, and a bare arm is none" {
+  (pair, swapped, cold) =
+    (written(feathers: "A1 B1"), written(feathers: "B1 A1"), written(feathers: "A1", ice: "B1"))
+  expect noted([pair, cold, Trial(), swapped]).notes == [cold, swapped]
+}
+
+// Different trials, none of which is a feather alone.
+fn fillers(count: Int) -> List<Trial> {
+  var trials = List<Trial>()
+  for warm in skin.patches {
+    for cold in skin.patches {
+      trials.push(Trial()
+        .plus(Touch { tool: :ice, patch: cold })
+        .plus(Touch { tool: :feather, patch: warm }))
+    }
+  }
+
+  trials[..count]
+}
+
+test "only the latest 1,000 are kept, and trying one again takes nothing away" {
+  trials = fillers(1001)
+  var notebook = noted(trials[..1000])
+  notebook.note(trials[0])
+  expect notebook.notes == trials[1..1000] + [trials[0]]
+  notebook.note(trials[1000])
+  expect notebook.notes == trials[2..1000] + [trials[0], trials[1000]]
+}
+
+test "a notebook reads back as it was saved" (trials: List<Trial>) {
+  expect json.decode<Notebook>(json.encode(noted(trials))) == noted(trials)
+}
+
+test "notes that play couldn't have made can't be read" {
+  expect json.try_decode<Notebook>(json.fill(`{"notes":?}`, fillers(1000))) is not none
+  notes = each(`[""]`, `["fA1 fB1","fB1 fA1"]`, `["fA1 iA1"]`, "null", json.encode(fillers(1001)))
+  expect json.try_decode<Notebook>(`{"notes":` + notes + "}") is none
+}
