@@ -204,9 +204,10 @@ test "the notice stays through moves that aren't saved, until it's dismissed" {
   set_time_limit(120s)
   tab = open_save(`{"visits":[[0,{"best_stars":2}],[2,null]]}`)
   tab.set_frame_rate(1)
-  tap_each(tab, "C2")
+  tab.click("Ice cube")
   wait(1m)
   tab.set_storage_full(true)
+  tap_each(tab, "C2")
   paint(tab, "A1 B1")
   expect tab.is_visible(some_lost) and stars_of(tab, "Pip") == "2 stars"
   tab.click(css(".toast button", text: "Dismiss"))

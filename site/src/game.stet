@@ -16,7 +16,10 @@ pub var number = save.album.last_monster
 // The views get only the profile and the sight, so none of them can give the puzzle away.
 live monster = visitors.monster_numbered(@number)
 pub live profile = @monster.profile()
-pub live visit = save.album.visit(@number, @monster)
+live noted_visit = save.album.visit(@number, @monster)
+
+// This leaves out the notes, so that another tab's trials don't count as a change to it.
+pub live visit = @noted_visit.without_notes()
 
 pub var bench = Bench()
 pub var tool = Tool.feather
@@ -33,7 +36,7 @@ pub var remark: Remark? = none
 // The visit as this tab last left it, which is what the attempt and the remark are about.
 var last_visit = @visit
 
-live sight = Sight(@monster, @visit, @bench, @chosen_tuft, @attempt)
+live sight = Sight(@monster, @noted_visit, @bench, @chosen_tuft, @attempt)
 
 pub live phase = @sight.phase
 pub live known = @sight.known
@@ -100,6 +103,7 @@ pub fn hear_other_tab() {
 pub fn choose_tool(choice: Tool) { @tool = choice }
 
 pub fn press(patch: Patch) {
+  before = copy @bench.trial
   if not @bench.press(patch, @tool) {
     @remark = :no_room
     return
@@ -108,11 +112,27 @@ pub fn press(patch: Patch) {
   // The evidence against a map stays up while the player looks into it.
   if @remark is not some(:surprised(_, _, _)) { @remark = none }
   @attempt = none
+  if @bench.trial != before { note_trial() }
 }
 
-pub fn drag_to(patch: Patch) { @bench.drag_to(patch) }
+pub fn drag_to(patch: Patch) {
+  before = copy @bench.trial
+  @bench.drag_to(patch)
+  if @bench.trial != before { note_trial() }
+}
 
-pub fn release() { @bench.release() }
+pub fn release() {
+  before = copy @bench.trial
+  @bench.release()
+  if @bench.trial != before { note_trial() }
+}
+
+// Notes what has just come onto the arm. If there's nothing to note, nothing is saved.
+fn note_trial() {
+  trial = copy @bench.trial
+  if @phase != :mapping or trial.touches.is_empty() { return }
+  play((saved, subject) => saved.note(subject, trial))
+}
 
 pub fn cancel_press() { @bench.cancel() }
 
@@ -122,6 +142,7 @@ fn lay_out(trial: Trial, comment: Remark?) {
   @bench.lay_out(trial, @tool)
   @attempt = none
   @remark = comment
+  note_trial()
 }
 
 pub fn choose_tuft(tuft: Int) {

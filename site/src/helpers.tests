@@ -1,4 +1,5 @@
 // Steps that the page tests share.
+import json
 import test_tabs { BrowserTab, TestColor, css, open_blank_tab }
 import ./rules/skin
 import ./scene/layout { Point }
@@ -104,4 +105,25 @@ pub fn pip_save(cherry: Str, mango: Str, wishes_granted: Int = 0) -> Text {
     + "],[1,{mango}]],"
     + `"wishes_granted":`
     + "{wishes_granted}}]]}"
+}
+
+// Different trials as they're written in a save. Each has three touches, so none marks a sweep of
+// one or two, and all are plain skin to Pip.
+pub fn filler_notes(count: Int) -> List<Text> {
+  plain = skin.patches_named("A1 B1 C1 D1 E1 F1 G1 H1 A4 B4 C4 D4 E4 F4 G4 H4").map(skin.name_of)
+  var notes = List<Text>()
+  for i, first in plain {
+    for second in plain[i + 1..] {
+      for third in plain {
+        if third != first and third != second { notes.push("f{first} f{second} i{third}") }
+      }
+    }
+  }
+
+  notes[..count]
+}
+
+// A whole save, in which Pip has only these notes.
+pub fn noted_save(notes: [Text]) -> Text {
+  json.fill(`{"visits":[[0,{"notebook":{"notes":?}}]]}`, notes)
 }

@@ -106,7 +106,7 @@ pub fn Album.play<R: Owned>(
 
 pub fn Album.best_stars(self, number: Int) -> Stars { @saved(number).best_stars }
 
-// Whether the player has begun on this visitor's maps, and has yet to grant all of its wishes.
+// Whether the player has paint or notes for this visitor, and has yet to grant all of its wishes.
 fn Album.is_under_way(self, visitor: Int) -> Bool {
   @saved(visitor).is_begun() and @saved(visitor).wishes_granted < wishes_each
 }

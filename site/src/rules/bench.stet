@@ -1,4 +1,4 @@
-// Putting touches on the arm, dragging them and taking them off, and remembering what was tried.
+// Putting touches on the arm, dragging them and taking them off.
 import ./skin { Patch }
 import ./trial { Tool, Touch, Trial }
 
@@ -6,36 +6,22 @@ import ./trial { Tool, Touch, Trial }
 data Grip { touch: Touch, is_tap: Bool }
 
 // The experiment in hand: one tool is tried on patch after patch, while the other touches stay put.
-pub data Sweep { fixed: Trial = Trial(), tool: Tool = :feather }
+// There's always room for that tool.
+pub data Sweep { fixed: Trial = Trial(), tool: Tool = :feather } where fixed.touches.size < 3
 
 pub type Bench {
   pub readonly trial: Trial = Trial(),
   pub readonly sweep: Sweep = Sweep {},
   grip: Grip? = none,
-  tried: Set<List<Touch>> = Set(),
 }
-  // There's always room for the sweep's tool, and a touch that's held is on the arm.
-  claim @sweep.fixed.touches.size < 3
+  // A touch that's held is on the arm.
   claim if @grip is some(grip) { @trial.touches.has(grip.touch) }
-  // A trial is noted only while it's on the arm, and is never forgotten.
-  claim every pub method {
-    every trial: Trial {
-      if @has_tried(trial) {
-        (old self).has_tried(trial) or is_permutation(trial.touches, @trial.touches)
-      } else {
-        not (old self).has_tried(trial)
-      }
-    }
-  }
-  claim every pub method { @trial == old @trial or @has_tried(@trial) }
 
 pub fn Bench.new() -> Bench {
-  claim result.trial.touches.is_empty() and every trial: Trial { not result.has_tried(trial) }
+  claim result.trial.touches.is_empty()
 
   Bench {}
 }
-
-pub fn Bench.has_tried(self, trial: Trial) -> Bool { @tried.has(in_order(trial)) }
 
 pub fn Bench.held_patch(self) -> Patch? { @grip.map(grip => grip.touch.patch) }
 
@@ -90,7 +76,6 @@ pub fn Bench.release(edit self) {
   if not grip.is_tap { return }
   @trial = @trial.without(grip.touch.patch)
   @sweep = Sweep { fixed: @trial, tool: grip.touch.tool }
-  @tried.add(in_order(@trial))
 }
 
 // Ends a gesture that was interrupted, and leaves the touch where it is.
@@ -113,29 +98,6 @@ pub fn Bench.lay_out(edit self, trial: Trial, tool: Tool) {
   }
 
   @grip = none
-  @tried.add(in_order(trial))
-}
-
-// The patches where the sweep's tool has been, with just these other touches, and the trial that
-// it made at each.
-pub fn Bench.swept(self) -> List<(Patch, Trial)> {
-  claim every mark in result {
-    @has_tried(mark.1)
-      and mark.1.touches == @sweep.fixed.touches + [Touch { tool: @sweep.tool, patch: mark.0 }]
-  }
-
-  // No patch that was tried is left out.
-  claim every patch in skin.patches {
-    trial = @sweep.fixed.plus(Touch { tool: @sweep.tool, patch })
-    if @sweep.fixed.touch_on(patch) is none and @has_tried(trial) {
-      any mark in result { mark.0 == patch }
-    }
-  }
-
-  skin.patches
-    .filter(patch => @sweep.fixed.touch_on(patch) is none)
-    .map(patch => (patch, @sweep.fixed.plus(Touch { tool: @sweep.tool, patch })))
-    .filter(((_, trial)) => @has_tried(trial))
 }
 
 fn Bench.put_down(edit self, touch: Touch, take others: Trial) {
@@ -144,8 +106,4 @@ fn Bench.put_down(edit self, touch: Touch, take others: Trial) {
   @sweep = Sweep { fixed: others, tool: touch.tool }
   @trial = others.plus(touch)
   @grip = Grip { touch, is_tap: false }
-  @tried.add(in_order(@trial))
 }
-
-// The same touches are the same trial, whichever was put down first.
-fn in_order(trial: Trial) -> List<Touch> { trial.touches.sorted_by(touch => touch.patch) }

@@ -14,10 +14,6 @@ fn drag(edit bench: Bench, path: Str, tool: Tool = :feather) {
   bench.release()
 }
 
-fn swept_names(bench: Bench) -> Text {
-  bench.swept().map(((patch, _)) => skin.name_of(patch)).join(" ")
-}
-
 test "one tap puts a touch down, and another takes it off, whatever tool is chosen" {
   var bench = Bench()
   tap(edit bench, "C2")
@@ -53,32 +49,24 @@ test "an interrupted tap takes nothing off" {
   expect bench.trial == written(feathers: "C2")
 }
 
-test "each sweep has its own patches, which come back when it does" {
+test "the sweep is that of the touch that was last moved, or of the tool on a bare arm" {
   var bench = Bench()
   drag(edit bench, "A1 B1 C1")
-  expect swept_names(bench) == "A1 B1 C1"
+  expect bench.sweep == Sweep {}
   drag(edit bench, "A2 B2")
-  expect swept_names(bench) == "A2 B2"
-  bench.lay_out(Trial(), :ice)
-  expect swept_names(bench) == ""
-  bench.lay_out(Trial(), :feather)
-  expect swept_names(bench) == "A1 B1 C1"
-}
-
-test "a trial that's laid out joins the sweep that it belongs to" {
-  var bench = Bench()
-  tap(edit bench, "C2")
-  drag(edit bench, "A1 B1", tool: :ice)
+  expect bench.sweep == Sweep { fixed: written(feathers: "C1") }
   bench.lay_out(written(feathers: "C2", ice: "D1"), :feather)
-  expect swept_names(bench) == "A1 B1 D1"
+  expect bench.sweep == Sweep { fixed: written(feathers: "C2"), tool: :ice }
+  bench.lay_out(Trial(), :ice)
+  expect bench.sweep == Sweep { tool: :ice }
 }
 
 // Few patches are used, so that the steps often meet.
 type Near = Int where 0 <= it <= 4
 type Step = press(Near, Tool) | drag_to(Near) | release | cancel | clear
 
-test "a sweep only ever reports trials that have been on the arm" (steps: List<Step>) {
-  var bench = Bench(), seen = List<List<Touch>>()
+test "a sweep's other touches are always on the arm" (steps: List<Step>) {
+  var bench = Bench()
   for step in steps {
     match step {
       :press(patch, tool) => _ = bench.press(patch, tool)
@@ -88,8 +76,6 @@ test "a sweep only ever reports trials that have been on the arm" (steps: List<S
       :clear => bench.lay_out(Trial(), :feather)
     }
 
-    seen.push(in_order(bench.trial))
-    expect bench.swept().all(((_, trial)) => seen.has(in_order(trial)))
     expect bench.sweep.fixed.touches.all(touch => bench.trial.touches.has(touch))
     if bench.held_patch() is some(patch) { expect bench.trial.touch_on(patch) is not none }
   }

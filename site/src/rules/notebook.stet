@@ -1,7 +1,9 @@
 // The trials that have been made on one monster. What the tufts did is never kept, but worked out
 // afresh, so no save can make a note untrue.
 import json { Json }
-import ./trial { Trial }
+import ./bench { Sweep }
+import ./skin { Patch }
+import ./trial { Touch, Trial }
 
 pub const max_notes = 1000
 
@@ -37,9 +39,36 @@ pub fn Notebook.note(edit self, trial: Trial) {
   @notes.push(trial)
 }
 
-data SavedNotebook { notes: List<Trial> = [] }
+pub spec fn Notebook.has_tried(self, trial: Trial) -> Bool {
+  any note in @notes { is_permutation(note.touches, trial.touches) }
+}
 
-SavedNotebook is Json {
+// The patches where the sweep's tool has been, with just its other touches, and the trial that it
+// made at each.
+pub fn Notebook.swept(self, sweep: Sweep) -> List<(Patch, Trial)> {
+  claim every mark in result {
+    @has_tried(mark.1)
+      and mark.1.touches == sweep.fixed.touches + [Touch { tool: sweep.tool, patch: mark.0 }]
+  }
+
+  // No patch that was tried is left out.
+  claim every patch in skin.patches {
+    trial = sweep.fixed.plus(Touch { tool: sweep.tool, patch })
+    if sweep.fixed.touch_on(patch) is none and @has_tried(trial) {
+      any mark in result { mark.0 == patch }
+    }
+  }
+
+  keys = @notes.map(note => note.key())
+  skin.patches
+    .filter(patch => sweep.fixed.touch_on(patch) is none)
+    .map(patch => (patch, sweep.fixed.plus(Touch { tool: sweep.tool, patch })))
+    .filter(((_, trial)) => keys.has(trial.key()))
+}
+
+pub data SavedNotebook { notes: List<Trial> = [] }
+
+pub SavedNotebook is Json {
   null_is_none = false
   omits_defaults = true
 }

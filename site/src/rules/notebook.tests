@@ -1,5 +1,5 @@
 import ./skin
-import ./trial { Touch, written }
+import ./trial { written }
 
 fn noted(trials: [Trial]) -> Notebook {
   var notebook = Notebook()
@@ -44,4 +44,16 @@ test "notes that play couldn't have made can't be read" {
   expect json.try_decode<Notebook>(json.fill(`{"notes":?}`, fillers(1000))) is not none
   notes = each(`[""]`, `["fA1 fB1","fB1 fA1"]`, `["fA1 iA1"]`, "null", json.encode(fillers(1001)))
   expect json.try_decode<Notebook>(`{"notes":` + notes + "}") is none
+}
+
+fn swept_names(notebook: Notebook, sweep: Sweep) -> Text {
+  notebook.swept(sweep).map(((patch, _)) => skin.name_of(patch)).join(" ")
+}
+
+test "each sweep has its own patches, and a trial joins every sweep that it belongs to" {
+  notebook = noted(["A1", "B1", "C1", "C1 A2", "B2 C1"].map(names => written(feathers: names)))
+  expect swept_names(notebook, Sweep {}) == "A1 B1 C1"
+  expect swept_names(notebook, Sweep { fixed: written(feathers: "C1") }) == "A2 B2"
+  expect swept_names(notebook, Sweep { fixed: written(feathers: "A2") }) == "C1"
+  expect swept_names(notebook, Sweep { tool: :ice }) == ""
 }

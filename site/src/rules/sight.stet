@@ -1,7 +1,8 @@
 // All that the page may show of how a monster feels. The puzzle depends on what this leaves out.
-import ./bench { Bench }
+import ./bench { Bench, Sweep }
 import ./monster { Monster, Pattern, pattern_from }
 import ./nerve { Tuft }
+import ./notebook { Notebook }
 import ./skin { Patch }
 import ./trial { Touch, Trial }
 import ./visit { Phase, Visit }
@@ -55,14 +56,14 @@ pub fn Sight.new(
     result.wished == monster.wishes[tried.wish].pattern(monster.tufts)
   }
 
-  // A mark says what the chosen tuft did in a trial that has been on the arm.
+  // A mark says what the chosen tuft did in a trial that has been noted.
   claim every mark in result.marks {
     swept = bench.sweep.fixed.plus(Touch { tool: bench.sweep.tool, patch: mark.0 })
-    bench.has_tried(swept) and mark.1 == monster.tufts[chosen_tuft].rises(swept)
+    visit.notebook.has_tried(swept) and mark.1 == monster.tufts[chosen_tuft].rises(swept)
   }
 
   claim if phase_now == :mapping {
-    result.marks.map(mark => mark.0) == bench.swept().map(mark => mark.0)
+    result.marks.map(mark => mark.0) == visit.notebook.swept(bench.sweep).map(mark => mark.0)
   }
 
   phase = visit.phase(monster)
@@ -76,20 +77,24 @@ pub fn Sight.new(
     }),
     felt,
     standing: pattern_from(monster.tufts, felt),
-    marks: if phase == :mapping { marks_of(monster.tufts[chosen_tuft], bench) } else { [] },
+    marks: if phase == :mapping {
+      marks_of(monster.tufts[chosen_tuft], visit.notebook, bench.sweep)
+    } else {
+      []
+    },
     wish_number,
     wished: if has_wish { monster.wishes[wish_number].pattern(monster.tufts) } else { none },
   }
 }
 
-fn marks_of(tuft: Tuft, bench: Bench) -> List<(Patch, Bool)> {
-  bench.swept().map(((patch, trial)) => (patch, tuft.rises(trial)))
+fn marks_of(tuft: Tuft, notebook: Notebook, sweep: Sweep) -> List<(Patch, Bool)> {
+  notebook.swept(sweep).map(((patch, trial)) => (patch, tuft.rises(trial)))
 }
 
-// Whether the two have risen alike in each trial that has been on the arm.
-spec fn have_acted_alike(tuft: Tuft, twin: Tuft, bench: Bench) -> Bool {
+// Whether the two have risen alike in each trial that's noted, and in the one on the arm.
+spec fn have_acted_alike(tuft: Tuft, twin: Tuft, bench: Bench, notebook: Notebook) -> Bool {
   every trial: Trial {
-    if trial == bench.trial or bench.has_tried(trial) { tuft.rises(trial) == twin.rises(trial) }
+    if trial == bench.trial or notebook.has_tried(trial) { tuft.rises(trial) == twin.rises(trial) }
   }
 }
 
@@ -109,15 +114,16 @@ pub proof fn unconfirmed_zones_are_hidden(
     if visit.sketch(place).is_confirmed {
       twin.tufts[place] == tuft
     } else {
-      have_acted_alike(tuft, twin.tufts[place], bench)
+      have_acted_alike(tuft, twin.tufts[place], bench, visit.notebook)
     }
   }
 
   claim Sight(monster, visit, bench, chosen_tuft, attempt)
     == Sight(twin, visit, bench, chosen_tuft, attempt)
 
-  // The marks agree because each is about a trial that has been on the arm.
-  prove marks_of(monster.tufts[chosen_tuft], bench) == marks_of(twin.tufts[chosen_tuft], bench)
+  // The marks agree because each is about a trial that has been noted.
+  prove marks_of(monster.tufts[chosen_tuft], visit.notebook, bench.sweep)
+    == marks_of(twin.tufts[chosen_tuft], visit.notebook, bench.sweep)
 }
 
 // During the wishes, nothing that's done on the arm changes what's seen. Only Tickle does.

@@ -6,9 +6,13 @@ import ./trial { written }
 const pip = family[0]
 
 fn seen(monster: Monster, trials: [Trial]) -> Sight {
-  var bench = Bench()
-  for trial in trials { bench.lay_out(trial, :feather) }
-  Sight(monster, Visit(), bench, 0, none)
+  var bench = Bench(), visit = Visit()
+  for trial in trials {
+    bench.lay_out(trial, :feather)
+    visit.note(monster, trial)
+  }
+
+  Sight(monster, visit, bench, 0, none)
 }
 
 test "a calming patch can't be seen until a trial makes it matter" {

@@ -2,6 +2,7 @@
 import json { Json }
 import ./monster { Monster }
 import ./nerve { Field, Taste, Tuft, Zone }
+import ./notebook { Notebook }
 import ./skin { Patch }
 import ./surprise { surprise }
 import ./trial { Trial }
@@ -17,6 +18,7 @@ pub type Visit {
   pub readonly had_wrong_map: Bool = false,
   pub readonly had_missed_wish: Bool = false,
   pub readonly best_stars: Stars = 0,
+  pub readonly notebook: Notebook = Notebook(),
 }
   // Stars are never taken away, and only a try at a wish can grant one or earn them.
   claim every method { @best_stars >= old @best_stars }
@@ -42,6 +44,8 @@ pub type Visit {
       (old self).sketch(tuft).is_confirmed or not @sketch(tuft).is_confirmed
     }
   }
+  // Notes are made by `note` alone, and only a check or starting over wipes them.
+  claim every method except [note, check_map, start_over] { @notebook == old @notebook }
 
 pub Visit is Json
 
@@ -51,13 +55,21 @@ pub fn Visit.new() -> Visit {
   claim every tuft: Int { result.sketch(tuft) == Sketch {} }
   claim result.wishes_granted == 0 and result.best_stars == 0
   claim not result.had_wrong_map and not result.had_missed_wish
+  claim result.notebook == Notebook()
 
   Visit {}
 }
 
 pub fn Visit.sketch(self, tuft: Int) -> Sketch { @sketches.get(tuft) else Sketch {} }
 
-pub fn Visit.is_begun(self) -> Bool { not @sketches.is_empty() }
+pub fn Visit.is_begun(self) -> Bool { not @sketches.is_empty() or not @notebook.notes.is_empty() }
+
+// The paint, the wishes and the stars.
+pub fn Visit.without_notes(self) -> Visit {
+  claim identical(result, Visit { ..self, notebook: Notebook() })
+
+  Visit { ..self, notebook: Notebook() }
+}
 
 spec fn keeps_other_sketches(before: Visit, after: Visit, tuft: Int) -> Bool {
   every other: Int { other == tuft or after.sketch(other) == before.sketch(other) }
@@ -148,6 +160,21 @@ pub fn Visit.mark_taste(edit self, tuft: Int, taste: Taste) {
   @sketches.get_or_insert(tuft, Sketch {}).map.taste = taste
 }
 
+// Notes a trial, if the monster is still being mapped.
+pub fn Visit.note(edit self, monster: Monster, trial: Trial) {
+  // Notes never cost paint or a star.
+  claim identical(self, Visit { ..old self, notebook: @notebook })
+  claim if @phase(monster) == :mapping {
+    trial.touches.is_empty() or @notebook.notes.last() == trial
+  } else {
+    @notebook == old @notebook
+  }
+
+  claim every note in @notebook.notes { note == trial or (old @notebook).notes.has(note) }
+
+  if @phase(monster) == :mapping { @notebook.note(trial) }
+}
+
 // Confirms a map that's right. For one that's wrong, it gives a trial that shows so.
 pub fn Visit.check_map(edit self, monster: Monster, tuft: Int) -> Trial? {
   require 0 <= tuft < monster.tufts.size
@@ -161,13 +188,21 @@ pub fn Visit.check_map(edit self, monster: Monster, tuft: Int) -> Trial? {
 
   claim keeps_other_sketches(old self, self, tuft)
   claim @had_wrong_map == (old @had_wrong_map or result is not none)
-  claim identical(self, Visit { ..old self, sketches: @sketches, had_wrong_map: @had_wrong_map })
+  claim identical(self, Visit {
+    ..old self,
+    sketches: @sketches,
+    had_wrong_map: @had_wrong_map,
+    notebook: @notebook,
+  })
+
+  claim @notebook == if @phase(monster) == :mapping { old @notebook } else { Notebook() }
   claim if (old self).fits(monster) { @fits(monster) }
 
   map = @sketch(tuft).map
   evidence = surprise(monster.tufts[tuft], map)
   @sketches[tuft] = Sketch { map, is_confirmed: evidence is none }
   if evidence is not none { @had_wrong_map = true }
+  if @phase(monster) != :mapping { @notebook = Notebook() }
   evidence
 }
 
@@ -214,6 +249,7 @@ pub fn Visit.stars(self) -> Stars {
 pub fn Visit.start_over(edit self) {
   claim every tuft: Int { @sketch(tuft) == Sketch {} }
   claim @wishes_granted == 0 and not @had_wrong_map and not @had_missed_wish
+  claim @notebook == Notebook()
 
-  self = Visit { best_stars: @best_stars }
+  self = Visit { best_stars: @best_stars, notebook: Notebook() }
 }

@@ -67,3 +67,20 @@ test "a refused check of Gran's fifth tuft leaves the other four maps alone" {
   expect visit.check_map(gran, 4) is not none
   expect visit == Visit { ..before, had_wrong_map: true }
 }
+
+test "notes last until the last map is confirmed, and begin again after starting over" {
+  var visit = Visit {}
+  trial = written(feathers: "C2")
+  visit.note(pip, trial)
+  paint_all(edit visit, 0, "C2 D2 D3")
+  expect visit.check_map(pip, 0) is none and visit.notebook.notes == [trial]
+  paint_all(edit visit, 1, "D2 E2 E3 F2")
+  expect visit.check_map(pip, 1) is none and visit.notebook == Notebook()
+  visit.note(pip, trial)
+  grant_pip(edit visit)
+  visit.note(pip, trial)
+  expect visit.notebook == Notebook()
+  visit.start_over()
+  visit.note(pip, trial)
+  expect visit.notebook.notes == [trial]
+}

@@ -1,0 +1,93 @@
+// What the notebook remembers. Pip's Cherry is ticklish at C2, D2 and D3.
+import json
+import test_tabs { BrowserTab, css }
+import ./helpers {
+  drag, filler_notes, noted_save, open_game, open_save, outcome, paint, patches_in, speech,
+  tap_each, text_of,
+}
+import ./rules/visitors
+
+with test_tabs
+
+fn saved_notes(tab: BrowserTab, number: Int) -> List<Text> {
+  saved = json.decode<Album>(tab.stored(:local, save_key) else "\{}")
+  saved.visit(number, visitors.monster_numbered(number)).notebook.notes.map(note => "{note}")
+}
+
+test "each step of a drag is noted, and what's left of a trial, and the answer to a wrong map" {
+  tab = open_game()
+  drag(tab, "A1 B1")
+  tab.click("Ice cube")
+  tap_each(tab, "H4 B1 H4")
+  paint(tab, "C2 D2")
+  tab.click("Check Cherry's map")
+  tab.click("Clear")
+  expect saved_notes(tab, 0) == ["fA1", "fB1", "fB1 iH4", "iH4", "fD3"]
+}
+
+test "marks survive a reload and a change of monster, on a bare arm" {
+  tab = open_game()
+  drag(tab, "B2 C2")
+  tab.reload()
+  tab.click("Nib")
+  expect tab.count(css("#map .mark")) == 0
+  tab.click("Pip")
+  expect patches_in(tab, "#map .rose") == "C2" and patches_in(tab, "#map .lay") == "B2"
+  expect outcome(tab) == "The skin is at rest."
+}
+
+test "a visitor with only notes was left partway" {
+  tab = open_save(`{"last_monster":6,"visits":[[6,{"best_stars":2}]]}`)
+  tap_each(tab, "A1")
+  tab.click("Pip")
+  tab.click("Visitor")
+  expect text_of(tab, "h2") == "Map Plondle's tufts" and tab.count(css("#map .mark")) == 1
+}
+
+test "the oldest of 1,000 notes makes way for a new one, unless it has been tried again" {
+  tab = open_save(noted_save(["fC2", "fD2"] + filler_notes(998)))
+  is_tried_again = each(false, true)
+  if is_tried_again { tap_each(tab, "C2 C2") }
+  expect patches_in(tab, "#map .rose") == "C2 D2"
+  tap_each(tab, "A2")
+  expect patches_in(tab, "#map .rose") == if is_tried_again { "C2" } else { "D2" }
+  expect saved_notes(tab, 0).size == 1000
+}
+
+test "two tabs keep each other's trials, and their own touches and objections" {
+  first = open_game()
+  paint(first, "C2 D2")
+  first.click("Check Cherry's map")
+  second = open_game()
+  drag(second, "A1 B1")
+  expect speech(first).starts_with("Ooh! Your map says Cherry lies flat for a feather on D3.")
+  expect patches_in(first, "#map .touched") == "D3" and patches_in(first, "#map .lay") == "A1 B1"
+  drag(first, "D3 D4")
+  expect patches_in(second, "#map .touched") == "B1"
+  expect saved_notes(second, 0) == ["fD3", "fA1", "fB1", "fD4"]
+}
+
+test "a tab that missed another's trials keeps them, and its Check isn't put off" {
+  tab = open_game()
+  paint(tab, "C2 D2")
+  saved = tab.stored(:local, save_key) else ""
+  tab.store(
+    :local,
+    save_key,
+    saved.replace(`"notebook":{}`, `"notebook":{"notes":["iH4"]}`),
+    is_heard: false,
+  )
+  tab.click("Check Cherry's map")
+  expect speech(tab).starts_with("Ooh!") and saved_notes(tab, 0) == ["iH4", "fD3"]
+}
+
+test "a tab that missed the last map's check notes nothing" {
+  tab = open_game()
+  mapped = helpers.pip_save(
+    helpers.saved_sketch("C2 D2 D3", true),
+    helpers.saved_sketch("D2 E2 E3 F2", true),
+  )
+  tab.store(:local, save_key, mapped, is_heard: false)
+  tap_each(tab, "F2")
+  expect outcome(tab) == "Ready to tickle with a feather on F2." and saved_notes(tab, 0) == []
+}
