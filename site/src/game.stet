@@ -76,9 +76,9 @@ pub fn meet(next: Size) {
 }
 
 // Makes a move in this monster's visit, and saves it.
-fn play<R: Owned>(move: pure fn(edit Visit, Monster) -> R) -> R {
+fn play<R: Owned>(move: pure fn(edit Visit, Monster) -> R, outranks_notes: Bool = true) -> R {
   (current, subject) = (@number, @monster)
-  outcome = save.change(it => it.play(current, subject, saved => move(edit saved, subject)))
+  outcome = save.change(it => it.play(current, subject, saved => move(edit saved, subject)), outranks_notes: outranks_notes)
   @last_visit = @visit
   outcome
 }
@@ -131,7 +131,7 @@ pub fn release() {
 fn note_trial() {
   trial = copy @bench.trial
   if @phase != :mapping or trial.touches.is_empty() { return }
-  play((saved, subject) => saved.note(subject, trial))
+  play((saved, subject) => saved.note(subject, trial), outranks_notes: false)
 }
 
 pub fn cancel_press() { @bench.cancel() }

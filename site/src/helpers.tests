@@ -127,3 +127,9 @@ pub fn filler_notes(count: Int) -> List<Text> {
 pub fn noted_save(notes: [Text]) -> Text {
   json.fill(`{"visits":[[0,{"notebook":{"notes":?}}]]}`, notes)
 }
+
+// Makes six trials in two sweeps, and leaves feathers on C2 and F2.
+pub fn sweep_bramble(tab: BrowserTab) {
+  drag(tab, "E2 D2 C2")
+  drag(tab, "D2 E2 F2")
+}

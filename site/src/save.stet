@@ -57,14 +57,22 @@ pub fn read_again() {
 }
 
 // Makes a move in the newest album, and saves it.
-pub fn change<R: Owned>(move: pure fn(edit Album) -> R) -> R {
+pub fn change<R: Owned>(move: pure fn(edit Album) -> R, outranks_notes: Bool = false) -> R {
   read_again()
   if @rescued.take() is some(kept) { @slot.set(kept) }
   outcome = @slot.change(move)
+  if @slot.has_failed and outranks_notes { save_without_notes() }
   if not @slot.has_failed and not @slot.is_unreadable {
     @damaged_text = none
     if @is_notice_seen { @notice = none }
   }
 
   outcome
+}
+
+// The notes may have taken the last of the browser's room. They stay if it's no help to drop them.
+fn save_without_notes() {
+  whole = copy @slot.value
+  @slot.set(whole.without_notes())
+  if @slot.has_failed { @slot.set(whole) }
 }

@@ -91,3 +91,55 @@ test "a tab that missed the last map's check notes nothing" {
   tap_each(tab, "F2")
   expect outcome(tab) == "Ready to tickle with a feather on F2." and saved_notes(tab, 0) == []
 }
+
+test "a save from before there were notes opens with none, and with no notice" {
+  tab = open_save(
+    helpers.pip_save(helpers.saved_sketch("C2", false), helpers.saved_sketch("", false))
+  )
+  expect patches_in(tab, "#map .ticklish") == "C2" and tab.count(css("#map .mark, .toast")) == 0
+}
+
+test "damaged notes cost only that monster's notes, and the page says so" {
+  set_time_limit(120s)
+  tab = open_game()
+  tab.click("Nib")
+  drag(tab, "A1 B1")
+  tab.click("Bramble")
+  helpers.sweep_bramble(tab)
+  paint(tab, "C2")
+  saved = tab.stored(:local, save_key) else ""
+  tab.store(:local, save_key, saved.replace(`"fE2"`, each(`"fE2 fA1 fB1 fC1"`, `"fE2 iE2"`)))
+  tab.reload()
+  expect tab.is_visible("Some of your saved game couldn't be read.")
+  expect patches_in(tab, "#map .ticklish") == "C2" and tab.count(css("#map .mark")) == 0
+  tab.click("Nib")
+  expect patches_in(tab, "#map .lay") == "A1 B1" and saved_notes(tab, 1) == []
+}
+
+test "notes stay in the tab while nothing at all can be saved, and are saved once it can" {
+  tab = open_game()
+  tab.set_storage_full(true)
+  drag(tab, "A1 B1")
+  paint(tab, "C2")
+  expect patches_in(tab, "#map .lay") == "A1 B1"
+  tab.set_storage_full(false)
+  paint(tab, "D2")
+  expect saved_notes(tab, 0) == ["fA1", "fB1"]
+}
+
+// This is how much Chromium lets a site store, in its keys and values together.
+const storage_room = 5 * 1024 * 1024
+
+test "notes that have taken the last of the room make way for paint, and a trial takes none" {
+  set_time_limit(120s)
+  tab = open_save(noted_save(filler_notes(100)))
+  tab.store(:local, "x", "x".repeat(storage_room - noted_save(filler_notes(100)).size - 400))
+
+  // Only some of these 26 trials fit.
+  tap_each(tab, "A2 B2")
+  drag(tab, "A1 B1 C1 D1 E1 F1 G1 H1 H3 G3 F3 E3 D3 C3 B3 A3 A4 B4 C4 D4 E4 F4 G4 H4")
+  expect 100 < saved_notes(tab, 0).size < 126
+  paint(tab, "C2 D2")
+  tab.reload()
+  expect patches_in(tab, "#map .ticklish") == "C2 D2" and saved_notes(tab, 0) == []
+}

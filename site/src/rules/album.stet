@@ -39,7 +39,9 @@ pub fn rescue(text: Str) -> Album? {
   }
 
   for part in save.at("visits").as_list() else json.no_items {
-    if readable<(Int, Visit)>(part) is some((number, visit)) { album.restore(number, visit) }
+    if (readable<(Int, Visit)>(part) else readable_without_notes(part)) is some((number, visit)) {
+      album.restore(number, visit)
+    }
   }
 
   album
@@ -47,6 +49,19 @@ pub fn rescue(text: Str) -> Album? {
 
 fn readable<T: Json + Owned>(part: json.Node) -> T? {
   part.decode<T>() catch _ { return none }
+}
+
+// Damage to a monster's notes mustn't cost it paint or stars.
+fn readable_without_notes(part: json.Node) -> (Int, Visit)? {
+  (number, _) = try readable<(Int, json.RawJson)>(part)
+  var members = List<Text>()
+  for member in try part.item(1).as_object() {
+    if member.name != "notebook" {
+      members.push("{json.quote(member.name)}:{member.value.json()}")
+    }
+  }
+
+  (number, try json.try_decode<Visit>("\{{members.join(",")}}"))
 }
 
 // If a damaged number has made two visits out to be one monster's, the likelier is kept.
@@ -102,6 +117,16 @@ pub fn Album.play<R: Owned>(
   outcome = move(edit visit)
   @visits[number] = visit
   outcome
+}
+
+// All but the notes and sweeps, for when there's no room to save those.
+pub fn Album.without_notes(self) -> Album {
+  claim every number: Int { result.saved(number) == @saved(number).without_notes() }
+  claim result.last_monster == @last_monster and result.is_muted == @is_muted
+
+  var lighter = copy self
+  for _, edit visit in lighter.visits { visit = visit.without_notes() }
+  lighter
 }
 
 pub fn Album.best_stars(self, number: Int) -> Stars { @saved(number).best_stars }

@@ -1,7 +1,8 @@
 import json { Tree }
 import ./nerve { Field }
+import ./notebook { Notebook }
 import ./skin
-import ./trial { Trial }
+import ./trial { Trial, written }
 
 // Pip and Bramble, whose first two tufts and wishes are different.
 type Who = Int where 0 <= it <= 1
@@ -135,6 +136,7 @@ fn opened(text: Str) -> Album { json.try_decode<Album>(text) else rescue(text) e
 const met: List<Int> = [2, 0, 6, 1]
 
 // Nib is painted, Pip is finished, a visitor is started over, and Bramble has had a map refused.
+// Nib and Bramble have notes.
 fn played() -> Album {
   var album = Album { last_monster: 2, is_muted: true }
   begin(edit album, 2)
@@ -144,6 +146,12 @@ fn played() -> Album {
     for patch in skin.patches { visit.paint(0, patch, family[1].tufts[0].field.zones[patch]) }
     expect visit.check_map(family[1], 0) is none and visit.check_map(family[1], 1) is not none
   })
+
+  for number in [1, 2] {
+    album.play(number, family[number], visit => {
+      for names in ["C2", "C2 D2"] { visit.note(family[number], written(feathers: names)) }
+    })
+  }
 
   album
 }
@@ -185,6 +193,10 @@ fn expect_damage_to_stay_put(junk: Str) {
     for place, number in met {
       if path.get(1) != "{place}" {
         expect after.saved(number) == album.saved(number)
+      } else if path.get(3) == "notebook" {
+        expect after.saved(number).without_notes() == album.saved(number).without_notes()
+        expect json.try_decode<Album>(text) is not none
+          or after.saved(number).notebook == Notebook()
       } else if json.try_decode<Album>(text) is none {
         expect after.saved(number) == Visit()
       }
