@@ -117,7 +117,7 @@ html, body { background: #180f33 }
 /* Its own button dismisses it, so it needs no × as well. */
 .toast > button[aria-label] { display: none }
 
-@media (max-height: 740px) {
+@media (max-height: 860px) {
   .notebook { gap: 4px; padding-block: 10px 12px }
 }
 

@@ -1,6 +1,6 @@
 // The state of the game, and the things that a player can do to it.
 import ./remarks { Remark }
-import ./rules/bench { Bench }
+import ./rules/bench { Bench, Sweep }
 import ./rules/monster { Look, Monster }
 import ./rules/nerve { Taste, Tuft, Zone }
 import ./rules/sight { Attempt, Sight }
@@ -47,6 +47,7 @@ pub live wish_number = @sight.wish_number
 pub live wished = @sight.wished
 
 pub live sketch = @visit.sketch(@chosen_tuft)
+pub live sweeps = @noted_visit.notebook.listed_sweeps()
 pub live is_hovering = @phase == :wishing and @attempt is none
 pub live is_granted = @attempt?.is_granted else false
 
@@ -78,7 +79,10 @@ pub fn meet(next: Size) {
 // Makes a move in this monster's visit, and saves it.
 fn play<R: Owned>(move: pure fn(edit Visit, Monster) -> R, outranks_notes: Bool = true) -> R {
   (current, subject) = (@number, @monster)
-  outcome = save.change(it => it.play(current, subject, saved => move(edit saved, subject)), outranks_notes: outranks_notes)
+  outcome = save.change(
+    it => it.play(current, subject, saved => move(edit saved, subject)),
+    outranks_notes: outranks_notes,
+  )
   @last_visit = @visit
   outcome
 }
@@ -112,13 +116,13 @@ pub fn press(patch: Patch) {
   // The evidence against a map stays up while the player looks into it.
   if @remark is not some(:surprised(_, _, _)) { @remark = none }
   @attempt = none
-  if @bench.trial != before { note_trial() }
+  if @bench.trial != before { note_trial(is_swept: true) }
 }
 
 pub fn drag_to(patch: Patch) {
   before = copy @bench.trial
   @bench.drag_to(patch)
-  if @bench.trial != before { note_trial() }
+  if @bench.trial != before { note_trial(is_swept: true) }
 }
 
 pub fn release() {
@@ -128,10 +132,11 @@ pub fn release() {
 }
 
 // Notes what has just come onto the arm. If there's nothing to note, nothing is saved.
-fn note_trial() {
+fn note_trial(is_swept: Bool = false) {
   trial = copy @bench.trial
+  sweep: Sweep? = if is_swept { @bench.sweep } else { none }
   if @phase != :mapping or trial.touches.is_empty() { return }
-  play((saved, subject) => saved.note(subject, trial), outranks_notes: false)
+  play((saved, subject) => saved.note(subject, trial, sweep: sweep), outranks_notes: false)
 }
 
 pub fn cancel_press() { @bench.cancel() }
@@ -142,6 +147,13 @@ fn lay_out(trial: Trial, comment: Remark?) {
   @bench.lay_out(trial, @tool)
   @attempt = none
   @remark = comment
+  note_trial()
+}
+
+pub fn choose_sweep(sweep: Sweep) {
+  @bench.take_up(sweep)
+  @tool = sweep.tool
+  forget_attempt()
   note_trial()
 }
 

@@ -72,6 +72,14 @@ fn expect_alike(seen: [Glimpse]) {
 test "a touch that doesn't raise an unconfirmed tuft shows nothing of the zone that it's in" {
   set_time_limit(120s)
   tab = open_mapped(nib_number, 1)
+
+  // These trials are all noted first, so that the notebook has as many at each glimpse.
+  for (tool, path) in [("Ice cube", "A2 D2 F2 C2"), ("Feather", "A2 D2 G2")] {
+    tab.click(tool)
+    helpers.drag(tab, path)
+    tab.click("Clear")
+  }
+
   expect_alike(glimpses_along(tab, "A2 D2 G2"))
   tab.click("Clear")
   tab.click("Ice cube")

@@ -34,6 +34,6 @@ svg:focus:not(:focus-visible) { outline: none }
 
 .confirmed { padding: 10px 14px; border-radius: 14px; background: #e2f5d3; line-height: 1.35 }
 
-@media (max-height: 740px) {
+@media (max-height: 860px) {
   .sheet { gap: 6px }
 }

@@ -7,6 +7,7 @@ import ./rules/monster { tuft_names }
 import ./rules/nerve { Taste, Tuft, Zone }
 import ./scene/tufts { tuft_colors }
 import ./step { StepButton }
+import ./sweeps { Sweeps }
 import ./words
 
 var brush = Zone.ticklish
@@ -90,6 +91,7 @@ pub view Mapping() {
       </StepButton>
     </div>
   </tabs.Panel>
+  <Sweeps/>
 }
 
 view Map(name: Str) {

@@ -99,7 +99,7 @@ test "a save from before there were notes opens with none, and with no notice" {
   expect patches_in(tab, "#map .ticklish") == "C2" and tab.count(css("#map .mark, .toast")) == 0
 }
 
-test "damaged notes cost only that monster's notes, and the page says so" {
+test "damaged notes cost only that monster's notes and sweeps, and the page says so" {
   set_time_limit(120s)
   tab = open_game()
   tab.click("Nib")
@@ -111,9 +111,10 @@ test "damaged notes cost only that monster's notes, and the page says so" {
   tab.store(:local, save_key, saved.replace(`"fE2"`, each(`"fE2 fA1 fB1 fC1"`, `"fE2 iE2"`)))
   tab.reload()
   expect tab.is_visible("Some of your saved game couldn't be read.")
-  expect patches_in(tab, "#map .ticklish") == "C2" and tab.count(css("#map .mark")) == 0
+  expect patches_in(tab, "#map .ticklish") == "C2" and tab.count(css("#map .mark, .sweeps li")) == 0
   tab.click("Nib")
   expect patches_in(tab, "#map .lay") == "A1 B1" and saved_notes(tab, 1) == []
+  expect text_of(tab, ".sweeps li") == "Feather alone 2 marks"
 }
 
 test "notes stay in the tab while nothing at all can be saved, and are saved once it can" {

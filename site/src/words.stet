@@ -35,6 +35,11 @@ pub fn outcome(trial: Trial, pattern: Pattern) -> Text {
   "{reaction} for {touches_in(trial)}."
 }
 
+pub fn sweep_name(sweep: Sweep) -> Text {
+  if sweep.fixed.touches.is_empty() { return "{sweep.tool.label} alone" }
+  "{sweep.tool.label} beside {touches_in(sweep.fixed)}"
+}
+
 // Says what the marks on a map mean.
 pub fn sweep_legend(sweep: Sweep, name: Str) -> Text {
   others = sweep.fixed.touches.map(touch => skin.name_of(touch.patch))

@@ -1,4 +1,5 @@
 import json { Tree }
+import ./bench { Sweep }
 import ./nerve { Field }
 import ./notebook { Notebook }
 import ./skin
@@ -149,7 +150,9 @@ fn played() -> Album {
 
   for number in [1, 2] {
     album.play(number, family[number], visit => {
-      for names in ["C2", "C2 D2"] { visit.note(family[number], written(feathers: names)) }
+      for names in ["C2", "C2 D2"] {
+        visit.note(family[number], written(feathers: names), sweep: Sweep {})
+      }
     })
   }
 

@@ -1,4 +1,5 @@
 // Putting touches on the arm, dragging them and taking them off.
+import json { Json }
 import ./skin { Patch }
 import ./trial { Tool, Touch, Trial }
 
@@ -8,6 +9,11 @@ data Grip { touch: Touch, is_tap: Bool }
 // The experiment in hand: one tool is tried on patch after patch, while the other touches stay put.
 // There's always room for that tool.
 pub data Sweep { fixed: Trial = Trial(), tool: Tool = :feather } where fixed.touches.size < 3
+
+pub Sweep is Json
+
+// A number that stands for this sweep, whatever order its other touches were put down in.
+pub fn Sweep.key(self) -> Int { @fixed.key() * Tool.all.size + Int(@tool) }
 
 pub type Bench {
   pub readonly trial: Trial = Trial(),
@@ -98,6 +104,13 @@ pub fn Bench.lay_out(edit self, trial: Trial, tool: Tool) {
   }
 
   @grip = none
+}
+
+// Leaves just the sweep's other touches on the arm, so that a press with its tool carries it on.
+pub fn Bench.take_up(edit self, sweep: Sweep) {
+  claim @trial == sweep.fixed and @sweep == sweep and @grip is none
+
+  self = Bench { trial: sweep.fixed, sweep }
 }
 
 fn Bench.put_down(edit self, touch: Touch, take others: Trial) {

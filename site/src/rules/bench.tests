@@ -61,6 +61,16 @@ test "the sweep is that of the touch that was last moved, or of the tool on a ba
   expect bench.sweep == Sweep { tool: :ice }
 }
 
+test "a press carries on a sweep that was taken up" {
+  var bench = Bench()
+  sweep = Sweep { fixed: written(feathers: "C2", strokes_in: "D2"), tool: :ice }
+  tap(edit bench, "A1")
+  bench.take_up(sweep)
+  tap(edit bench, "H4", tool: :ice)
+  expect bench.sweep == sweep
+    and bench.trial == written(feathers: "C2", strokes_in: "D2", ice: "H4")
+}
+
 // Few patches are used, so that the steps often meet.
 type Near = Int where 0 <= it <= 4
 type Step = press(Near, Tool) | drag_to(Near) | release | cancel | clear

@@ -7,8 +7,13 @@ import ./trial { Touch, Trial }
 
 pub const max_notes = 1000
 
-// The oldest note comes first.
-pub type Notebook { pub readonly notes: List<Trial> = [] }
+pub type Notebook {
+  // The oldest note comes first.
+  pub readonly notes: List<Trial> = [],
+  // Each sweep in which a touch was put down or dragged, with the latest first. One that has too
+  // few marks to be listed is kept, since other sweeps' trials may give it more.
+  pub readonly sweeps: List<Sweep> = [],
+}
   claim @notes.size <= 1000
   claim every note in @notes { not note.touches.is_empty() }
   // The same touches in any order are one note.
@@ -17,7 +22,7 @@ pub type Notebook { pub readonly notes: List<Trial> = [] }
   }
 
 pub fn Notebook.new() -> Notebook {
-  claim result.notes.is_empty()
+  claim result.notes.is_empty() and result.sweeps.is_empty()
 
   Notebook {}
 }
@@ -32,11 +37,38 @@ pub fn Notebook.note(edit self, trial: Trial) {
       others[max(others.size - 999, 0)..] + [trial]
     }
 
+  claim @sweeps == old @sweeps
+
   if trial.touches.is_empty() { return }
   key = trial.key()
   @notes.retain(note => note.key() != key)
   if @notes.size == max_notes { @notes.remove(0) }
   @notes.push(trial)
+}
+
+pub fn Notebook.note_sweep(edit self, sweep: Sweep) {
+  claim @sweeps == [sweep] + (old @sweeps).filter(other => other.key() != sweep.key())
+  claim @notes == old @notes
+
+  key = sweep.key()
+  @sweeps.retain(other => other.key() != key)
+  @sweeps.insert(0, sweep)
+}
+
+// The sweeps that have two marks or more, each with how many.
+pub fn Notebook.listed_sweeps(self) -> List<(Sweep, Int)> {
+  tested claim result
+    == @sweeps.map(sweep => (sweep, Int(@swept(sweep).size))).filter(row => row.1 >= 2)
+
+  // There may be hundreds of sweeps, so their marks are all counted in one pass.
+  var marks = Map<Int, Int>()
+  for note in @notes {
+    for touch in note.touches {
+      marks.increment(Sweep { fixed: note.without(touch.patch), tool: touch.tool }.key())
+    }
+  }
+
+  @sweeps.map(sweep => (sweep, marks.get(sweep.key()) else 0)).filter(((_, count)) => count >= 2)
 }
 
 pub spec fn Notebook.has_tried(self, trial: Trial) -> Bool {
@@ -66,7 +98,7 @@ pub fn Notebook.swept(self, sweep: Sweep) -> List<(Patch, Trial)> {
     .filter(((_, trial)) => keys.has(trial.key()))
 }
 
-pub data SavedNotebook { notes: List<Trial> = [] }
+pub data SavedNotebook { notes: List<Trial> = [], sweeps: List<Sweep> = [] }
 
 pub SavedNotebook is Json {
   null_is_none = false
@@ -75,7 +107,7 @@ pub SavedNotebook is Json {
 
 // Testing the claims as they're written would compare every pair of notes at each reading.
 pub Notebook is StandIn {
-  fn stand_in(self) -> SavedNotebook { SavedNotebook { notes: @notes } }
+  fn stand_in(self) -> SavedNotebook { SavedNotebook { notes: @notes, sweeps: @sweeps } }
 
   fn from_stand_in(take saved: SavedNotebook) -> Notebook? {
     if saved.notes.size > max_notes { return none }
@@ -84,6 +116,7 @@ pub Notebook is StandIn {
       if note.touches.is_empty() or not keys.add(note.key()) { return none }
     }
 
-    Notebook { notes: saved.notes }
+    if Set.of(saved.sweeps.map(sweep => sweep.key())).size < saved.sweeps.size { return none }
+    Notebook { notes: saved.notes, sweeps: saved.sweeps }
   }
 }

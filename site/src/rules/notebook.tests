@@ -1,3 +1,4 @@
+import ./bench { Bench }
 import ./skin
 import ./trial { written }
 
@@ -56,4 +57,43 @@ test "each sweep has its own patches, and a trial joins every sweep that it belo
   expect swept_names(notebook, Sweep { fixed: written(feathers: "C1") }) == "A2 B2"
   expect swept_names(notebook, Sweep { fixed: written(feathers: "A2") }) == "C1"
   expect swept_names(notebook, Sweep { tool: :ice }) == ""
+}
+
+test "a sweep is listed once, while it has two marks, however it came by them" {
+  (pair, swapped) =
+    (Sweep { fixed: written(feathers: "A1 B1") }, Sweep { fixed: written(feathers: "B1 A1") })
+  var notebook = noted([written(feathers: "A1 B1 C1")])
+  notebook.note_sweep(pair)
+  expect notebook.listed_sweeps() == []
+  notebook.note(written(feathers: "D1 B1 A1"))
+  expect notebook.listed_sweeps() == [(pair, 2)]
+  notebook.note_sweep(swapped)
+  expect notebook.listed_sweeps() == [(swapped, 2)]
+  expect json.decode<Notebook>(json.encode(notebook)) == notebook
+  for trial in fillers(999) { notebook.note(trial) }
+  expect notebook.listed_sweeps() == []
+}
+
+test "nor can sweeps that play couldn't have made be read" {
+  sweep = `{"fixed":"fA1 fB1","tool":"ice"}`
+  expect json.try_decode<Notebook>(`{"sweeps":[` + sweep + "]}") is not none
+  sweeps = each("{sweep},{sweep}", sweep.replace("fA1", "fA1 fC1"), sweep.replace("A1", "B1"))
+  expect json.try_decode<Notebook>(`{"sweeps":[` + sweeps + "]}") is none
+}
+
+// Few patches are used, so that the sweeps often meet.
+type Near = Int where 0 <= it <= 3
+
+test "the list gives each sweep as many marks as it shows" (steps: List<(List<Near>, Bool)>) {
+  var notebook = Notebook()
+  for (patches, is_cold) in steps {
+    var bench = Bench()
+    for patch in patches {
+      _ = bench.press(patch, if is_cold and patch == 0 { :ice } else { :feather })
+      notebook.note(bench.trial)
+      notebook.note_sweep(bench.sweep)
+    }
+  }
+
+  expect notebook.listed_sweeps().all(((sweep, marks)) => notebook.swept(sweep).size == marks)
 }

@@ -1,5 +1,6 @@
 // How far the player has got with one monster: first its maps, and then its wishes.
 import json { Json }
+import ./bench { Sweep }
 import ./monster { Monster }
 import ./nerve { Field, Taste, Tuft, Zone }
 import ./notebook { Notebook }
@@ -160,8 +161,8 @@ pub fn Visit.mark_taste(edit self, tuft: Int, taste: Taste) {
   @sketches.get_or_insert(tuft, Sketch {}).map.taste = taste
 }
 
-// Notes a trial, if the monster is still being mapped.
-pub fn Visit.note(edit self, monster: Monster, trial: Trial) {
+// Notes a trial, and the sweep that made it if there's one, while the monster is being mapped.
+pub fn Visit.note(edit self, monster: Monster, trial: Trial, sweep: Sweep? = none) {
   // Notes never cost paint or a star.
   claim identical(self, Visit { ..old self, notebook: @notebook })
   claim if @phase(monster) == :mapping {
@@ -172,7 +173,9 @@ pub fn Visit.note(edit self, monster: Monster, trial: Trial) {
 
   claim every note in @notebook.notes { note == trial or (old @notebook).notes.has(note) }
 
-  if @phase(monster) == :mapping { @notebook.note(trial) }
+  if @phase(monster) != :mapping { return }
+  @notebook.note(trial)
+  if sweep is some(current) { @notebook.note_sweep(current) }
 }
 
 // Confirms a map that's right. For one that's wrong, it gives a trial that shows so.
