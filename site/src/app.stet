@@ -27,7 +27,7 @@ claim before Visit.start_over { game.catch_up returned false }
 // Only these may work out what a tuft feels, or a view could show a wish's result before Tickle.
 claim never uses Field.feeling_from except [
   Sight.new, Visit.check_map, Visit.try_wish, visitors.visitor, game.drop_settled_objection,
-  game.is_true_objection, stage.signals, words.working,
+  game.is_true_objection, game.review_map, stage.signals, words.working,
 ]
 
 view Page() {

@@ -3,6 +3,7 @@ import ./remarks { Remark }
 import ./rules/bench { Bench, Sweep }
 import ./rules/monster { Look, Monster }
 import ./rules/nerve { Taste, Tuft, Zone }
+import ./rules/review { Review }
 import ./rules/sight { Attempt, Sight }
 import ./rules/skin { Patch }
 import ./rules/trial { Tool, Trial }
@@ -50,6 +51,14 @@ pub live sketch = @visit.sketch(@chosen_tuft)
 pub live sweeps = @noted_visit.notebook.listed_sweeps()
 pub live is_hovering = @phase == :wishing and @attempt is none
 pub live is_granted = @attempt?.is_granted else false
+
+// How the open map stands against the notes.
+pub live review = review_map()
+
+// The chosen tuft, as the player has painted it.
+live imagined = Tuft { field: @sketch.map, threshold: @profile.thresholds[@chosen_tuft] }
+
+fn review_map() -> Review { Review(@sight.findings, @imagined) }
 
 // A result is forgotten as soon as the touches change, so the fur never shows an earlier trial's.
 tested claim if @attempt is some(tried) { tried.trial == @bench.trial }
@@ -178,8 +187,8 @@ pub fn mark_taste(taste: Taste) {
 // Once a map agrees with the trial that was shown against it, the monster has no more to say.
 fn drop_settled_objection() {
   some(:surprised(tuft, evidence, did_rise)) = @remark else return
-  imagined = Tuft { field: @visit.sketch(tuft).map, threshold: @profile.thresholds[tuft] }
-  if imagined.rises(evidence) == did_rise { @remark = none }
+  repainted = Tuft { field: @visit.sketch(tuft).map, threshold: @profile.thresholds[tuft] }
+  if repainted.rises(evidence) == did_rise { @remark = none }
 }
 
 // A tab that was asleep may have missed another's save. Nothing may be judged or wiped that the
@@ -202,6 +211,12 @@ pub fn check_map() {
   } else {
     lay_out(Trial(), :all_mapped)
   }
+}
+
+// This is answered as a wrong map is, but from the notes, so it costs nothing.
+pub fn show_trial_against() {
+  found = @review.clearest else return
+  lay_out(found.trial, :surprised(@chosen_tuft, found.trial, found.did_rise))
 }
 
 pub fn open_next_map() {

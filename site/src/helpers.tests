@@ -70,6 +70,8 @@ pub fn patches_in(tab: BrowserTab, selector: Str) -> Text {
   tab.texts(css("{selector} .name")).join(" ")
 }
 
+pub fn tally(tab: BrowserTab) -> Text { text_of(tab, "#tally") }
+
 pub fn speech(tab: BrowserTab) -> Text { text_of(tab, ".speech") }
 
 // Pip's Cherry is ticklish at C2, D2 and D3, and Mango at D2, E2, E3 and F2.

@@ -9,6 +9,11 @@ svg:focus:not(:focus-visible) { outline: none }
 /* Room is kept for two lines, so that the brushes don't move as the words change. */
 .legend { min-height: 2.6em; color: #5d4f78; font-size: 0.82rem; line-height: 1.3 }
 
+/* It's as tall with no words as with two lines and a button, so that nothing moves under the brush. */
+.tally { display: flex; align-items: center; gap: 8px; min-height: 2.6em; font-size: 0.88rem; line-height: 1.25 }
+.tally p { flex: 1; font-weight: 700 }
+.tally .small { flex: none; min-height: 0; height: 2.4em; border: 2px solid var(--ink); background: white }
+
 .brushes { display: grid; grid-template-columns: repeat(3, auto); gap: 6px }
 .brushes button { gap: 6px; padding-inline: 6px; border: 2px solid #e3cfa9; background: white }
 .brushes [aria-pressed="true"] { border-color: var(--ink); background: var(--gold); color: var(--ink) }

@@ -37,6 +37,11 @@ fn check_map() {
   if game.remark is not some(:mapped(_)) { Window.scroll_into_view("theater") }
 }
 
+fn show_trial_against() {
+  game.show_trial_against()
+  Window.scroll_into_view("theater")
+}
+
 fn key_down(event: KeyEvent) {
   if event.ctrl or event.meta or event.alt { return }
   if event.key is " " | "Enter" {
@@ -80,7 +85,7 @@ pub view Mapping() {
       if game.known[game.chosen_tuft] is some(tuft) {
         <Confirmed name={name} tuft={tuft}/>
       } else {
-        <Brushes/><TasteField name={name}/>
+        <Tally/><Brushes/><TasteField name={name}/>
       }
       <StepButton
         class="go"
@@ -129,6 +134,15 @@ view Map(name: Str) {
   >
     <Honeycomb map={game.sketch.map} marks={game.marks}/>
   </svg>
+}
+
+view Tally() {
+  <div class="tally">
+    <p id="tally" role="status">{words.tally(game.review)}</p>
+    if game.review.clearest is not none {
+      <StepButton class="small" on.step={show_trial_against()}>"Show me"</StepButton>
+    }
+  </div>
 }
 
 view Brushes() {

@@ -1,7 +1,8 @@
 // Pip's Cherry is ticklish at C2, D2 and D3, and Mango at D2, E2, E3 and F2.
 import test_tabs { css, role, wait }
 import ./helpers {
-  center, color_at, drag, map, open_game, paint, outcome, patches_in, speech, tap_each, text_of,
+  center, color_at, drag, map, open_game, paint, outcome, patches_in, speech, tally, tap_each,
+  text_of,
 }
 import ./scene/layout { Point }
 
@@ -148,4 +149,74 @@ test "on a phone, a wrong map brings the monster's answer into view" {
   tab.click("Check Cherry's map")
   wait(1s)
   expect tab.bounding_box(css(".speech")).y >= -1.0
+}
+
+test "each map counts the trials against it, and Show me costs nothing" {
+  set_time_limit(120s)
+  tab = open_game()
+  expect tally(tab) == "" and not tab.is_visible("Show me")
+  drag(tab, "A2 B2 C2 D2 E2 F2 G2 H2")
+  tab.click(role(:tab, "Mango"))
+  expect tally(tab) == "3 of your 8 trials go against this map."
+  tab.click(role(:tab, "Cherry"))
+  expect tally(tab) == "2 of your 8 trials go against this map."
+  tab.click("Show me")
+  expect outcome(tab) == "Cherry and Mango stand up for a feather on D2."
+  expect speech(tab) == "Ooh! Your map says Cherry lies flat for a feather on D2. But it stands up!"
+  paint(tab, "D2")
+  expect speech(tab).starts_with("Why am I")
+  expect tally(tab) == "1 of your 8 trials goes against this map."
+  paint(tab, "C2")
+  expect tally(tab) == "All 8 of your trials agree with this map." and not tab.is_visible("Show me")
+  helpers.map_pip(tab)
+  helpers.tickle(tab, "F2")
+  tab.click("Next wish")
+  helpers.tickle(tab, "D2")
+  expect tab.count(css(".earned")) == 3
+}
+
+test "Show me gives the fewest touches, and the count follows calming paint" {
+  tab = open_game()
+  tab.click("Bramble")
+  helpers.sweep_bramble(tab)
+  expect tally(tab) == "3 of your 6 trials go against this map."
+  tab.press_in("Show me", "enter")
+  expect outcome(tab) == "Cherry stands up for a feather on C2."
+  paint(tab, "C2")
+  expect tally(tab) == "1 of your 6 trials goes against this map."
+  tab.click("Show me")
+  expect speech(tab)
+    == "Hmm. Your map says Cherry stands up for a feather on C2 and a feather on D2. But it lies flat!"
+  tab.click("Calming")
+  paint(tab, "D2")
+  expect tally(tab) == "All 6 of your trials agree with this map."
+}
+
+test "one trial is spoken of as one, and a confirmed map has no count" {
+  tab = open_game()
+  tap_each(tab, "C2")
+  expect tally(tab) == "Your one trial goes against this map."
+  paint(tab, "C2 D2 D3")
+  expect tally(tab) == "Your one trial agrees with this map."
+  tab.click("Check Cherry's map")
+  expect tab.count(css("#tally")) == 0
+}
+
+test "Show me doesn't object to a map that another tab has mended unheard" {
+  tab = open_game()
+  tap_each(tab, "C2")
+  mended = helpers.pip_save(helpers.saved_sketch("C2", false), helpers.saved_sketch("", false))
+  tab.store(:local, "ticklish-monster", mended, is_heard: false)
+  tab.click("Show me")
+  expect speech(tab).starts_with("Why am I") and patches_in(tab, "#map .ticklish") == "C2"
+}
+
+test "on a phone, Show me brings the monster's answer into view" {
+  tab = open_game()
+  tab.resize(390, 700)
+  tap_each(tab, "C2")
+  tab.click("Ticklish")
+  tab.tap("Show me")
+  wait(1s)
+  expect speech(tab).starts_with("Ooh!") and tab.bounding_box(css(".speech")).y >= -1.0
 }

@@ -2,7 +2,7 @@
 import json
 import test_tabs { BrowserTab, css }
 import ./helpers {
-  drag, filler_notes, noted_save, open_game, open_save, outcome, paint, patches_in, speech,
+  drag, filler_notes, noted_save, open_game, open_save, outcome, paint, patches_in, speech, tally,
   tap_each, text_of,
 }
 import ./rules/visitors
@@ -51,7 +51,7 @@ test "the oldest of 1,000 notes makes way for a new one, unless it has been trie
   expect patches_in(tab, "#map .rose") == "C2 D2"
   tap_each(tab, "A2")
   expect patches_in(tab, "#map .rose") == if is_tried_again { "C2" } else { "D2" }
-  expect saved_notes(tab, 0).size == 1000
+  expect tally(tab) == "1 of your 1,000 trials goes against this map."
 }
 
 test "two tabs keep each other's trials, and their own touches and objections" {
@@ -65,6 +65,20 @@ test "two tabs keep each other's trials, and their own touches and objections" {
   drag(first, "D3 D4")
   expect patches_in(second, "#map .touched") == "B1"
   expect saved_notes(second, 0) == ["fD3", "fA1", "fB1", "fD4"]
+}
+
+test "two tabs on Bramble each keep their own feather, and count each other's trials" {
+  first = open_game()
+  first.click("Bramble")
+  helpers.sweep_bramble(first)
+  first.click("Clear")
+  second = open_game()
+  tap_each(first, "A1")
+  tap_each(second, "H4")
+  for (tab, name) in [(first, "A1"), (second, "H4")] {
+    expect outcome(tab) == "No tuft stands up for a feather on {name}."
+    expect tally(tab) == "3 of your 8 trials go against this map."
+  }
 }
 
 test "a tab that missed another's trials keeps them, and its Check isn't put off" {
@@ -114,6 +128,7 @@ test "damaged notes cost only that monster's notes and sweeps, and the page says
   expect patches_in(tab, "#map .ticklish") == "C2" and tab.count(css("#map .mark, .sweeps li")) == 0
   tab.click("Nib")
   expect patches_in(tab, "#map .lay") == "A1 B1" and saved_notes(tab, 1) == []
+  expect tally(tab) == "All 2 of your trials agree with this map."
   expect text_of(tab, ".sweeps li") == "Feather alone 2 marks"
 }
 

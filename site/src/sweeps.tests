@@ -1,6 +1,8 @@
 // Bramble's Cherry is ticklish at C2 and calmed all round it. Mango is calmed at C2.
 import test_tabs { BrowserTab, css, role, wait }
-import ./helpers { arm, drag, open_game, outcome, patches_in, sweep_bramble, tap_each, text_of }
+import ./helpers {
+  arm, drag, open_game, outcome, patches_in, sweep_bramble, tally, tap_each, text_of,
+}
 
 with test_tabs
 
@@ -40,10 +42,12 @@ test "sweeps are kept, and one that's chosen shows its marks for any tuft, and i
   expect marks(tab) == ("", "D2 E2 F2")
   tap_each(tab, "G2")
   expect listed(tab) == "Feather beside a feather on C2 4 marks | Feather alone 3 marks"
+  expect tally(tab).contains(" your 7 trials ")
 
   tab.click("Clear")
   tap_each(tab, "F2 C2")
   expect listed(tab) == "Feather alone 4 marks | Feather beside a feather on C2 4 marks"
+  expect tally(tab).contains(" your 8 trials ")
 }
 
 test "choosing a sweep or taking a touch off doesn't reorder the list, and keys can choose" {

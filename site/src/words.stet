@@ -2,6 +2,7 @@
 import ./rules/bench { Sweep }
 import ./rules/monster { Pattern, tuft_names }
 import ./rules/nerve { Field, Tuft }
+import ./rules/review { Review }
 import ./rules/skin
 import ./rules/trial { Trial }
 
@@ -45,6 +46,18 @@ pub fn sweep_legend(sweep: Sweep, name: Str) -> Text {
   others = sweep.fixed.touches.map(touch => skin.name_of(touch.patch))
   company = if others.is_empty() { "alone" } else { "plus {listed(others)}" }
   "Marks for {sweep.tool.noun}, {company}: ▲ {name} stood up, • it lay flat."
+}
+
+pub fn tally(review: Review) -> Text {
+  (against, total) = (review.against_count.with_commas(), review.trial_count.with_commas())
+  match (review.against_count, review.trial_count) {
+    (_, 0) => ""
+    (0, 1) => "Your one trial agrees with this map."
+    (_, 1) => "Your one trial goes against this map."
+    (0, _) => "All {total} of your trials agree with this map."
+    (1, _) => "1 of your {total} trials goes against this map."
+    else => "{against} of your {total} trials go against this map."
+  }
 }
 
 pub fn working(tuft: Tuft, trial: Trial) -> Text {

@@ -1,8 +1,9 @@
 // All that the page may show of how a monster feels. The puzzle depends on what this leaves out.
 import ./bench { Bench, Sweep }
 import ./monster { Monster, Pattern, pattern_from }
-import ./nerve { Tuft }
+import ./nerve { Field, Tuft }
 import ./notebook { Notebook }
+import ./review { Finding, Review }
 import ./skin { Patch }
 import ./trial { Touch, Trial }
 import ./visit { Phase, Visit }
@@ -19,6 +20,8 @@ pub data Sight {
   standing: Pattern,
   // Whether the chosen tuft stood up, at each patch that the sweep has been over.
   marks: List<(Patch, Bool)>,
+  // What the chosen tuft did in each trial that's noted.
+  findings: List<Finding>,
   // A wish that has been granted stays in view until the player moves on.
   wish_number: Size,
   wished: Pattern?,
@@ -66,6 +69,13 @@ pub fn Sight.new(
     result.marks.map(mark => mark.0) == visit.notebook.swept(bench.sweep).map(mark => mark.0)
   }
 
+  // Every note has a finding, which is true of the chosen tuft, and nothing else has one.
+  claim result.findings.size == if phase_now == :mapping { visit.notebook.notes.size } else { 0 }
+  claim every place, finding in result.findings {
+    finding.trial == visit.notebook.notes[place]
+      and finding.did_rise == monster.tufts[chosen_tuft].rises(finding.trial)
+  }
+
   phase = visit.phase(monster)
   felt = if phase == :wishing { attempt?.trial else Trial() } else { bench.trial }
   wish_number = attempt?.wish else visit.wishes_granted
@@ -82,6 +92,11 @@ pub fn Sight.new(
     } else {
       []
     },
+    findings: if phase == :mapping {
+      findings_of(monster.tufts[chosen_tuft], visit.notebook)
+    } else {
+      []
+    },
     wish_number,
     wished: if has_wish { monster.wishes[wish_number].pattern(monster.tufts) } else { none },
   }
@@ -89,6 +104,30 @@ pub fn Sight.new(
 
 fn marks_of(tuft: Tuft, notebook: Notebook, sweep: Sweep) -> List<(Patch, Bool)> {
   notebook.swept(sweep).map(((patch, trial)) => (patch, tuft.rises(trial)))
+}
+
+fn findings_of(tuft: Tuft, notebook: Notebook) -> List<Finding> {
+  notebook.notes.map(trial => Finding { trial, did_rise: tuft.rises(trial) })
+}
+
+// Whatever the visit says, a trial is counted against a map exactly when it's noted and the map
+// gets it wrong. So a right map has none against it.
+pub proof fn only_wrong_predictions_count(
+  monster: Monster,
+  visit: Visit,
+  bench: Bench,
+  chosen_tuft: Int,
+  map: Field,
+) {
+  require 0 <= chosen_tuft < monster.tufts.size and visit.phase(monster) == :mapping
+
+  spec tuft = monster.tufts[chosen_tuft]
+  spec imagined = Tuft { ..tuft, field: map }
+  spec counted = Review(Sight(monster, visit, bench, chosen_tuft, none).findings, imagined)
+  claim counted.trial_count == visit.notebook.notes.size
+  claim counted.against_count
+    == visit.notebook.notes.count(note => imagined.rises(note) != tuft.rises(note))
+  claim if map == tuft.field { counted.against_count == 0 }
 }
 
 // Whether the two have risen alike in each trial that's noted, and in the one on the arm.
