@@ -9,6 +9,7 @@
   --ink: #2a1a45;
   --paper: #fff8ea;
   --gold: #ffd166;
+  --doubt: #5b21b6;
 }
 
 html, body { background: #180f33 }

@@ -27,7 +27,7 @@ claim before Visit.start_over { game.catch_up returned false }
 // Only these may work out what a tuft feels, or a view could show a wish's result before Tickle.
 claim never uses Field.feeling_from except [
   Sight.new, Visit.check_map, Visit.try_wish, visitors.visitor, game.drop_settled_objection,
-  game.is_true_objection, game.review_map, stage.signals, words.working,
+  game.is_true_objection, game.review_map, game.find_doubts, stage.signals, words.working,
 ]
 
 view Page() {
@@ -67,6 +67,7 @@ view Whereabouts() {
     if cursor.patch is some(patch) {
       {skin.name_of(patch)}
       if game.phase == :mapping { ", painted {game.sketch.map.zones[patch].name}" }
+      if game.doubts.patches.has(patch) { ", in doubt" }
     }
   </p>
 }

@@ -3,7 +3,7 @@ import ./remarks { Remark }
 import ./rules/bench { Bench, Sweep }
 import ./rules/monster { Look, Monster }
 import ./rules/nerve { Taste, Tuft, Zone }
-import ./rules/review { Review }
+import ./rules/review { Doubts, Review }
 import ./rules/sight { Attempt, Sight }
 import ./rules/skin { Patch }
 import ./rules/trial { Tool, Trial }
@@ -27,6 +27,8 @@ pub var tool = Tool.feather
 
 // The tuft whose map is open in the notebook.
 pub var chosen_tuft = @visit.next_unmapped(@monster) else 0
+
+pub var shows_doubts = false
 
 // The try at a wish that the touches on the arm have had, if any.
 pub var attempt: Attempt? = none
@@ -54,11 +56,18 @@ pub live is_granted = @attempt?.is_granted else false
 
 // How the open map stands against the notes.
 pub live review = review_map()
+pub live doubts = find_doubts()
 
 // The chosen tuft, as the player has painted it.
 live imagined = Tuft { field: @sketch.map, threshold: @profile.thresholds[@chosen_tuft] }
 
 fn review_map() -> Review { Review(@sight.findings, @imagined) }
+
+// During the wishes, every map is confirmed.
+fn find_doubts() -> Doubts {
+  if not @shows_doubts or @sketch.is_confirmed { return Doubts {} }
+  Doubts(@sight.findings, @imagined)
+}
 
 // A result is forgotten as soon as the touches change, so the fur never shows an earlier trial's.
 tested claim if @attempt is some(tried) { tried.trial == @bench.trial }
@@ -112,6 +121,8 @@ pub fn hear_other_tab() {
   if @visit != @last_visit { forget_attempt() }
   @last_visit = @visit
 }
+
+pub fn show_doubts(is_on: Bool) { @shows_doubts = is_on }
 
 pub fn choose_tool(choice: Tool) { @tool = choice }
 

@@ -45,10 +45,31 @@ pub view Help() {
         <dt>"Some tufts"</dt>
         <dd>"feel only strokes in one direction, and nothing else at all."</dd>
       </dl>
+      <h3>"Your notebook"</h3>
+      <dl>
+        <dt>"Notes"</dt>
+        <dd>
+          "Every trial is noted for all the tufts. A monster keeps its latest 1,000 until it's all mapped, even if you leave."
+        </dd>
+        <dt>"Sweeps"</dt>
+        <dd>
+          "A sweep tries one tool on patch after patch, while the other touches stay put. "
+          "Choose one from the list to see its marks again, and press the arm to carry it on."
+        </dd>
+        <dt>"Show me"</dt>
+        <dd>
+          "Each map counts the trials that go against it. Show me puts the simplest on the arm, and costs no star."
+        </dd>
+        <dt>"Doubts"</dt>
+        <dd>
+          "Once all your trials agree with a map, this puts a ? on each patch, or choice of stroke, that could be changed by itself and still agree. "
+          "Experiment there next. Only Check can say that a map is right."
+        </dd>
+      </dl>
       <h3>"Keys"</h3>
       <p>
         "On the arm or the map, the arrow keys choose a patch, and Space touches or paints it. "
-        "Shift and an arrow key drag a touch."
+        "Shift and an arrow key drag a touch. Tab reaches the Doubts switch, Show me and the sweeps."
       </p>
       <button class="go" on.click={@is_open = false}>"Got it"</button>
     </dialog.Dialog>

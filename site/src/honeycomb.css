@@ -6,6 +6,7 @@
 text { fill: var(--ink); font-weight: 700; text-anchor: middle }
 .worth { font-size: 21px }
 .name { font-size: 17px; opacity: 0.65 }
+.doubt { fill: var(--doubt); stroke: white; stroke-width: 6; paint-order: stroke; font-size: 29px }
 
 .touch { fill: none; stroke: var(--ink); stroke-width: 4; stroke-dasharray: 9 7 }
 .rose .mark { fill: var(--tuft); stroke: var(--ink); stroke-width: 4; stroke-linejoin: round }

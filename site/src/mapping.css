@@ -3,6 +3,9 @@
 
 .sheet { display: grid; gap: 10px }
 
+.heading { position: relative; display: flex; align-items: center; justify-content: space-between; gap: 8px; min-height: 24px }
+.switch { display: flex; align-items: center; gap: 6px; font-weight: 700 }
+
 svg { display: block; width: 100%; cursor: crosshair; touch-action: none; user-select: none }
 svg:focus:not(:focus-visible) { outline: none }
 
@@ -32,7 +35,18 @@ svg:focus:not(:focus-visible) { outline: none }
 .swatch.ticklish { background: var(--tuft) }
 .swatch.calming { background: #8a97ab }
 
-.taste { gap: 4px }
+.taste { position: relative }
+.taste label { gap: 4px }
+
+.taste .doubt {
+  position: absolute;
+  inset: 1.5rem 34px 0 auto;
+  align-content: center;
+  color: var(--doubt);
+  font-size: 1.15rem;
+  font-weight: 700;
+  pointer-events: none;
+}
 
 .dot.done { position: relative; background: var(--ink) }
 .dot.done::after { content: "✓" / ""; position: absolute; inset: -2px; color: var(--tuft); font-size: 11px; line-height: 14px }

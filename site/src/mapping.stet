@@ -75,11 +75,14 @@ pub view Mapping() {
   </tabs.Tabs>
   <tabs.Panel id="tufts">
     <div class="sheet" style.--tuft={tuft_colors[game.chosen_tuft]}>
-      <p id="threshold">
-        "{name} rises at "
-        <strong>{game.profile.thresholds[game.chosen_tuft]}</strong>
-        " or more."
-      </p>
+      <div class="heading">
+        <p id="threshold">
+          "{name} rises at "
+          <strong>{game.profile.thresholds[game.chosen_tuft]}</strong>
+          " or more."
+        </p>
+        if not game.sketch.is_confirmed { <DoubtsSwitch/> }
+      </div>
       <Map name={name}/>
       <p id="legend" class="legend">{words.sweep_legend(game.bench.sweep, name)}</p>
       if game.known[game.chosen_tuft] is some(tuft) {
@@ -132,8 +135,21 @@ view Map(name: Str) {
     on.pointerleave={cursor.point_at(none)}
     on.keydown={key_down(event)}
   >
-    <Honeycomb map={game.sketch.map} marks={game.marks}/>
+    <Honeycomb map={game.sketch.map} marks={game.marks} doubts={game.doubts.patches}/>
   </svg>
+}
+
+view DoubtsSwitch() {
+  <label class="switch">
+    "Doubts"
+    <input
+      type="checkbox"
+      role="switch"
+      checked={game.shows_doubts}
+      on.change={game.show_doubts(checked)}
+    />
+  </label>
+  <p id="doubts" class="sr-only">{words.doubts_in(game.doubts)}</p>
 }
 
 view Tally() {
@@ -157,12 +173,21 @@ view Brushes() {
 }
 
 view TasteField(name: Str) {
-  <label class="taste">
-    "{name} answers to"
-    <select value={game.sketch.map.taste} on.change={game.mark_taste(value)}>
-      for taste in Taste.all { <option value={taste.name}>{taste_label(taste)}</option> }
-    </select>
-  </label>
+  is_doubted = game.doubts.has_taste
+
+  <div class="taste">
+    <label>
+      "{name} answers to"
+      <select
+        value={game.sketch.map.taste}
+        aria-description={if is_doubted { "In doubt" } else { none }}
+        on.change={game.mark_taste(value)}
+      >
+        for taste in Taste.all { <option value={taste.name}>{taste_label(taste)}</option> }
+      </select>
+    </label>
+    if is_doubted { <span class="doubt" aria-hidden="true">"?"</span> }
+  </div>
 }
 
 // The sums stay hidden until the map is right, since they would give it away.

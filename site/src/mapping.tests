@@ -1,5 +1,5 @@
 // Pip's Cherry is ticklish at C2, D2 and D3, and Mango at D2, E2, E3 and F2.
-import test_tabs { css, role, wait }
+import test_tabs { BrowserTab, css, role, wait }
 import ./helpers {
   center, color_at, drag, map, open_game, paint, outcome, patches_in, speech, tally, tap_each,
   text_of,
@@ -219,4 +219,83 @@ test "on a phone, Show me brings the monster's answer into view" {
   tab.tap("Show me")
   wait(1s)
   expect speech(tab).starts_with("Ooh!") and tab.bounding_box(css(".speech")).y >= -1.0
+}
+
+// The patches that have no "?".
+fn sure_patches(tab: BrowserTab) -> Text { patches_in(tab, "#map .patch:not(:has(.doubt))") }
+
+fn is_stroke_in_doubt(tab: BrowserTab) -> Bool {
+  is_shown = text_of(tab, ".taste .doubt") == "?"
+  expect is_shown == (tab.attribute(css("select"), "aria-description") == "In doubt")
+  is_shown
+}
+
+test "doubts show while every trial agrees, and nothing of the notebook outlasts the last map" {
+  set_time_limit(120s)
+  tab = open_game()
+  drag(tab, "A2 B2 C2 D2 E2 F2 G2 H2")
+  paint(tab, "C2 D2")
+  expect not tab.is_checked("Doubts") and tab.count(css(".doubt")) == 0
+  tab.click("Doubts")
+  expect sure_patches(tab) == "C2 D2" and not is_stroke_in_doubt(tab)
+  tab.click("Check Cherry's map")
+  expect outcome(tab) == "Cherry stands up for a feather on D3."
+  expect tally(tab) == "1 of your 9 trials goes against this map." and tab.count(css(".doubt")) == 0
+
+  helpers.map_pip(tab)
+  notebook = css(".mark, .sweeps, #tally, .doubt")
+  tap_each(tab, "F2")
+  expect tab.count(notebook) == 0
+  tab.click("Tickle!")
+  expect tab.count(notebook) == 0
+  tab.click("Next wish")
+  helpers.tickle(tab, "D2")
+  expect text_of(tab, ".earned p") == "Every wish granted | No missed wishes"
+  tap_each(tab, "C2")
+  tab.click("Start over")
+  expect tab.count(css(".mark, .sweeps li")) == 0 and tally(tab) == ""
+  expect sure_patches(tab) == ""
+  tab.reload()
+  expect not tab.is_checked("Doubts")
+}
+
+test "doubts show on the arm and to a screen reader, and keys can turn them on" {
+  set_time_limit(120s)
+  tab = open_game()
+  tab.click("Bramble")
+  helpers.sweep_bramble(tab)
+  paint(tab, "C2")
+  tab.click("Calming")
+  paint(tab, "D2")
+  tab.press_in("Doubts", "space")
+  expect sure_patches(tab) == "C2 D2 E2"
+  expect text_of(tab, "#doubts")
+    .starts_with("In doubt: A1, B1, C1, D1, E1, F1, G1, H1, A2, B2, F2, ")
+  tab.press_in(css(map), "right")
+  expect text_of(tab, "[aria-live].sr-only") == "E2, painted plain"
+  tab.press("up")
+  expect text_of(tab, "[aria-live].sr-only") == "E1, painted plain, in doubt"
+  wait(200ms)
+  badge = Point { x: 32.0, y: -8.0 }
+  expect ["B2", "E2"].map(name => color_at(tab, center(name) + badge)) == ["#ffffff", "#fde8d4"]
+}
+
+test "the choice of stroke is in doubt until a trial rules the others out" {
+  set_time_limit(120s)
+  tab = open_game()
+  tab.click("Swoosh")
+  tab.click("Doubts")
+  tab.click("Stroke to hand")
+  drag(tab, "C2 D2 D3")
+  paint(tab, "C2 D2 D3")
+  expect tally(tab) == "All 3 of your trials agree with this map." and is_stroke_in_doubt(tab)
+  expect text_of(tab, "#doubts").ends_with("H4 and the choice of stroke.")
+  tab.click("Clear")
+  tab.click("Feather")
+  tap_each(tab, "C2")
+  expect tally(tab) == "1 of your 4 trials goes against this map."
+  tab.type("Cherry answers to", "strokes_out")
+  expect tally(tab) == "All 4 of your trials agree with this map." and not is_stroke_in_doubt(tab)
+  tab.click("Check Cherry's map")
+  expect tab.is_visible("This map is right.") and tab.count(css(".doubt")) == 0
 }

@@ -2,7 +2,7 @@
 import ./rules/bench { Sweep }
 import ./rules/monster { Pattern, tuft_names }
 import ./rules/nerve { Field, Tuft }
-import ./rules/review { Review }
+import ./rules/review { Doubts, Review }
 import ./rules/skin
 import ./rules/trial { Trial }
 
@@ -58,6 +58,13 @@ pub fn tally(review: Review) -> Text {
     (1, _) => "1 of your {total} trials goes against this map."
     else => "{against} of your {total} trials go against this map."
   }
+}
+
+// Tells a screen reader what has a "?".
+pub fn doubts_in(doubts: Doubts) -> Text {
+  var parts = doubts.patches.map(skin.name_of)
+  if doubts.has_taste { parts.push("the choice of stroke") }
+  if parts.is_empty() { "" } else { "In doubt: {listed(parts)}." }
 }
 
 pub fn working(tuft: Tuft, trial: Trial) -> Text {

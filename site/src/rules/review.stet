@@ -1,6 +1,7 @@
 // Holding a map up against the player's own trials. Nothing here is given the real tuft, so it
 // can't tell more than they do.
-import ./nerve { Tuft }
+import ./nerve { Field, Taste, Tuft, Zone }
+import ./skin { Patch }
 import ./trial { Trial }
 
 // What one tuft did in a trial that's noted.
@@ -44,4 +45,54 @@ spec fn is_clearest(findings: [Finding], place: Int, imagined: Tuft) -> Bool {
       other.trial.touches.size > size or (other.trial.touches.size == size and other_place <= place)
     }
   }
+}
+
+// The parts of a map that could be changed, each by itself, and still agree with every finding.
+pub data Doubts { patches: List<Patch> = [], has_taste: Bool = false }
+
+// A map that has a finding against it has no doubts.
+pub fn Doubts.new(findings: [Finding], imagined: Tuft) -> Doubts {
+  spec agrees = every finding in findings { imagined.rises(finding.trial) == finding.did_rise }
+  claim every patch: Patch {
+    result.patches.has(patch)
+      == (agrees and any zone: Zone {
+        zone != imagined.field.zones[patch] and explains(repainted(imagined, patch, zone), findings)
+      })
+  }
+
+  claim result.has_taste
+    == (agrees and any taste: Taste {
+      taste != imagined.field.taste and explains(with_taste(imagined, taste), findings)
+    })
+
+  if not explains(imagined, findings) { return Doubts {} }
+  Doubts {
+    patches: skin.patches.filter(patch => Zone.all.any(zone => {
+      zone != imagined.field.zones[patch] and explains(repainted(imagined, patch, zone), findings)
+    })),
+    has_taste: Taste.all.any(taste => {
+      taste != imagined.field.taste and explains(with_taste(imagined, taste), findings)
+    }),
+  }
+}
+
+fn explains(imagined: Tuft, findings: [Finding]) -> Bool {
+  claim result == every finding in findings { imagined.rises(finding.trial) == finding.did_rise }
+
+  not findings.any(finding => finding.goes_against(imagined))
+}
+
+fn repainted(tuft: Tuft, patch: Patch, zone: Zone) -> Tuft {
+  claim result.threshold == tuft.threshold and result.field.taste == tuft.field.taste
+  claim every other: Patch {
+    result.field.zones[other] == if other == patch { zone } else { tuft.field.zones[other] }
+  }
+
+  var changed = copy tuft
+  changed.field.zones[patch] = zone
+  changed
+}
+
+fn with_taste(tuft: Tuft, taste: Taste) -> Tuft {
+  Tuft { ..tuft, field: Field { ..tuft.field, taste } }
 }

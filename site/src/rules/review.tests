@@ -1,4 +1,3 @@
-import ./nerve { Field }
 import ./trial { written }
 
 const blank = Tuft { field: Field {}, threshold: 2 }
@@ -18,4 +17,15 @@ test "a map is judged with the tuft's threshold" {
   findings = [lay("A1"), rose("A1 B1")]
   expect Review(findings, Tuft { field, threshold: 4 }).against_count == 0
   expect Review(findings, Tuft { field, threshold: 2 }).clearest == lay("A1")
+}
+
+test "a patch is in doubt until a trial tells each other zone from the one that's painted" {
+  imagined = Tuft { field: Field([0], [], :anything), threshold: 2 }
+  expect Doubts([], imagined) == Doubts { patches: skin.patches, has_taste: true }
+
+  // A feather alone can't tell plain skin from calming.
+  alone = [rose("A1"), lay("B1")]
+  expect Doubts(alone, imagined) == Doubts { patches: skin.patches[1..] }
+  expect Doubts(alone + [rose("A1 B1")], imagined) == Doubts { patches: skin.patches[2..] }
+  expect Doubts(alone + [rose("H4")], imagined) == Doubts {}
 }

@@ -3,7 +3,7 @@ import ./bench { Bench, Sweep }
 import ./monster { Monster, Pattern, pattern_from }
 import ./nerve { Field, Tuft }
 import ./notebook { Notebook }
-import ./review { Finding, Review }
+import ./review { Doubts, Finding, Review }
 import ./skin { Patch }
 import ./trial { Touch, Trial }
 import ./visit { Phase, Visit }
@@ -163,6 +163,22 @@ pub proof fn unconfirmed_zones_are_hidden(
   // The marks agree because each is about a trial that has been noted.
   prove marks_of(monster.tufts[chosen_tuft], visit.notebook, bench.sweep)
     == marks_of(twin.tufts[chosen_tuft], visit.notebook, bench.sweep)
+}
+
+// With the same paint and threshold, a tuft that has acted alike gets the same count and doubts.
+pub proof fn the_notebook_tells_only_of_trials(
+  monster: Monster, twin: Monster, visit: Visit, bench: Bench, chosen_tuft: Int,
+) {
+  require 0 <= chosen_tuft < monster.tufts.size and twin.tufts.size == monster.tufts.size
+  spec (tuft, other) = (monster.tufts[chosen_tuft], twin.tufts[chosen_tuft])
+  require other.threshold == tuft.threshold and visit.phase(monster) == :mapping
+  require every note in visit.notebook.notes { other.rises(note) == tuft.rises(note) }
+  spec seen = Sight(monster, visit, bench, chosen_tuft, none)
+  spec twin_seen = Sight(twin, visit, bench, chosen_tuft, none)
+  spec imagined = Tuft { ..tuft, field: visit.sketch(chosen_tuft).map }
+  claim seen.marks == twin_seen.marks
+  claim Review(seen.findings, imagined) == Review(twin_seen.findings, imagined)
+  claim Doubts(seen.findings, imagined) == Doubts(twin_seen.findings, imagined)
 }
 
 // During the wishes, nothing that's done on the arm changes what's seen. Only Tickle does.

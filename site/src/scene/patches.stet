@@ -37,6 +37,8 @@ fn draw_study(pen: Pen, study: Study) {
   for (patch, did_rise) in study.marks {
     draw_mark(pen, center_of(patch), did_rise, tuft_colors[study.tuft])
   }
+
+  for patch in study.doubts { draw_doubt(pen, center_of(patch) + Point { x: 25.0, y: -8.0 }) }
 }
 
 // Each tuft has a corner of every patch, for a badge that says what the patch does to it.
@@ -93,4 +95,10 @@ fn draw_mark(pen: Pen, center: Point, did_rise: Bool, color: Str) {
     shapes.circle(pen, center, 5.0)
     shapes.fill(pen, "#2a1a45a0")
   }
+}
+
+fn draw_doubt(pen: Pen, center: Point) {
+  shapes.circle(pen, center, 10.0)
+  shapes.fill(pen, "#ffffff")
+  shapes.label(pen, "?", center, 17, "#5b21b6")
 }

@@ -21,7 +21,7 @@ pub data Scene {
 pub type Notes = study(Study) | atlas(List<Field>)
 
 // The tuft that's being mapped. Each mark says whether it stood up for a touch on that patch.
-pub data Study { tuft: Int, map: Field, marks: List<(Patch, Bool)> }
+pub data Study { tuft: Int, map: Field, marks: List<(Patch, Bool)>, doubts: List<Patch> }
 
 // A touch on a patch that's reaching a tuft.
 pub data Signal { patch: Patch, tuft: Int, is_exciting: Bool }
