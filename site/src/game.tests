@@ -90,6 +90,26 @@ test "a touch that doesn't raise an unconfirmed tuft shows nothing of the zone t
   expect seen[3].colors != seen[0].colors
 }
 
+// Pip's Cherry is plain at B2, and Bramble's is calmed there. Both are ticklish at C2.
+test "two monsters' tufts that acted alike get the same marks, counts and doubts" {
+  set_time_limit(120s)
+  tab = helpers.open_game()
+  tab.click("Doubts")
+  var seen = List<List<Text>>()
+  for name in ["Pip", "Bramble"] {
+    tab.click(name)
+    helpers.drag(tab, "A2 B2 C2")
+    helpers.drag(tab, "E2 F2")
+    blank = text_of(tab, "#tally")
+    helpers.paint(tab, "C2")
+    kinds =
+      [".rose", ".lay", ".patch:has(.doubt)"].map(kind => helpers.patches_in(tab, "#map {kind}"))
+    seen.push([blank, text_of(tab, "#tally, #doubts, .taste, .sweeps")] + kinds)
+  }
+
+  expect seen[0] == seen[1] and seen[0][4].contains("B2")
+}
+
 test "a right map looks no different from a wrong one until it's checked" {
   set_time_limit(120s)
   tab = open_mapped(nib_number, 0)

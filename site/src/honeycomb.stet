@@ -25,7 +25,12 @@ pub table worth_text(zone: Zone) -> Str {
 }
 
 // This goes inside an <svg> that has the view box above.
-pub view Honeycomb(map: Field, marks: [(Patch, Bool)], doubts: List<Patch> = [], is_small: Bool = false) {
+pub view Honeycomb(
+  map: Field,
+  marks: [(Patch, Bool)],
+  doubts: List<Patch> = [],
+  is_small: Bool = false,
+) {
   for patch in skin.patches {
     center = center_of(patch)
     zone = map.zones[patch]
@@ -49,7 +54,9 @@ pub view Honeycomb(map: Field, marks: [(Patch, Bool)], doubts: List<Patch> = [],
         <polygon class="mark" points={points(layout.triangle(center + Point { y: 3.0 }))}/>
       }
       if did_rise == false { <circle class="mark" cx={center.x} cy={center.y} r="6"/> }
-      if doubts.has(patch) { <text class="doubt" x={center.x + 24.0} y={center.y + 10.0}>"?"</text> }
+      if doubts.has(patch) {
+        <text class="doubt" x={center.x + 24.0} y={center.y + 10.0}>"?"</text>
+      }
     </g>
   }
 }

@@ -299,3 +299,32 @@ test "the choice of stroke is in doubt until a trial rules the others out" {
   tab.click("Check Cherry's map")
   expect tab.is_visible("This map is right.") and tab.count(css(".doubt")) == 0
 }
+
+test "at 1366 by 768, the arm, the map, the count and Check are in view together" {
+  set_time_limit(120s)
+  tab = open_game()
+  tab.resize(1366, 768)
+  for name in ["Mumble", "Gran", "Visitor"] {
+    tab.click(name)
+    helpers.sweep_bramble(tab)
+    tab.click(css(".sweeps li:first-child button"))
+    wait(1s)
+    boxes = tab.bounding_boxes(css("#arm, #map, #tally, .sheet .go"))
+    expect boxes.size == 4 and boxes.all(box => box.y >= 0.0 and box.y + box.height <= 768.0)
+  }
+}
+
+test "nothing moves as the count comes and changes, even with 1,000 notes" {
+  set_time_limit(120s)
+  tab = helpers.open_save(helpers.noted_save(helpers.filler_notes(each(0, 1000))))
+  (width, height) = each((1366, 768), (360, 1400))
+  tab.resize(width, height)
+  tab.click("Doubts")
+  controls = css("#arm, #map, .brushes, select, .sheet .go")
+  before = tab.bounding_boxes(controls)
+  drag(tab, "C2 D2")
+  expect tab.is_visible("Show me") and tab.bounding_boxes(controls) == before
+  paint(tab, "C2 D2")
+  expect tally(tab).starts_with("All ") and tab.bounding_boxes(controls) == before
+  expect not tab.overflows_horizontally(css("html"))
+}

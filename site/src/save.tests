@@ -113,6 +113,13 @@ test "a save from before there were notes opens with none, and with no notice" {
   expect patches_in(tab, "#map .ticklish") == "C2" and tab.count(css("#map .mark, .toast")) == 0
 }
 
+test "a right map has no trial against it, whatever a save says of the results" {
+  save = helpers.pip_save(helpers.saved_sketch("C2 D2 D3", false), helpers.saved_sketch("", false))
+  notebook = `"notebook":{"notes":["fC2","fA1","fC2 iD2"],"did_rise":[false,true,true]},`
+  tab = open_save(save.replace(`"wishes_granted"`, notebook + `"wishes_granted"`))
+  expect tally(tab) == "All 3 of your trials agree with this map."
+}
+
 test "damaged notes cost only that monster's notes and sweeps, and the page says so" {
   set_time_limit(120s)
   tab = open_game()

@@ -18,7 +18,12 @@ live scene = Scene {
   is_hovering: game.is_hovering,
   wished: game.wished,
   notes: if game.phase == :mapping {
-    :study(Study { tuft: game.chosen_tuft, map: game.sketch.map, marks: game.marks, doubts: game.doubts.patches })
+    :study(Study {
+      tuft: game.chosen_tuft,
+      map: game.sketch.map,
+      marks: game.marks,
+      doubts: game.doubts.patches,
+    })
   } else {
     :atlas(game.known.filter_map(tuft => tuft?.field))
   },

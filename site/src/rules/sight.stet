@@ -167,12 +167,19 @@ pub proof fn unconfirmed_zones_are_hidden(
 
 // With the same paint and threshold, a tuft that has acted alike gets the same count and doubts.
 pub proof fn the_notebook_tells_only_of_trials(
-  monster: Monster, twin: Monster, visit: Visit, bench: Bench, chosen_tuft: Int,
+  monster: Monster,
+  twin: Monster,
+  visit: Visit,
+  bench: Bench,
+  chosen_tuft: Int,
 ) {
   require 0 <= chosen_tuft < monster.tufts.size and twin.tufts.size == monster.tufts.size
+
   spec (tuft, other) = (monster.tufts[chosen_tuft], twin.tufts[chosen_tuft])
+
   require other.threshold == tuft.threshold and visit.phase(monster) == :mapping
   require every note in visit.notebook.notes { other.rises(note) == tuft.rises(note) }
+
   spec seen = Sight(monster, visit, bench, chosen_tuft, none)
   spec twin_seen = Sight(twin, visit, bench, chosen_tuft, none)
   spec imagined = Tuft { ..tuft, field: visit.sketch(chosen_tuft).map }

@@ -66,8 +66,8 @@ pub fn Visit.sketch(self, tuft: Int) -> Sketch { @sketches.get(tuft) else Sketch
 pub fn Visit.is_begun(self) -> Bool { not @sketches.is_empty() or not @notebook.notes.is_empty() }
 
 // The paint, the wishes and the stars.
-pub fn Visit.without_notes(self) -> Visit {
-  claim identical(result, Visit { ..self, notebook: Notebook() })
+pub fn Visit.without_notes(take self) -> Visit {
+  claim identical(result, Visit { ..old self, notebook: Notebook() })
 
   Visit { ..self, notebook: Notebook() }
 }

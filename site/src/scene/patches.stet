@@ -38,7 +38,9 @@ fn draw_study(pen: Pen, study: Study) {
     draw_mark(pen, center_of(patch), did_rise, tuft_colors[study.tuft])
   }
 
-  for patch in study.doubts { draw_doubt(pen, center_of(patch) + Point { x: 25.0, y: -8.0 }) }
+  for patch in study.doubts {
+    draw_doubt(pen, center_of(patch) + Point { x: 25.0, y: -8.0 })
+  }
 }
 
 // Each tuft has a corner of every patch, for a badge that says what the patch does to it.
