@@ -15,6 +15,13 @@ pub Sweep is Json
 // A number that stands for this sweep, whatever order its other touches were put down in.
 pub fn Sweep.key(self) -> Int { @fixed.key() * Tool.all.size + Int(@tool) }
 
+pub proof fn keys_tell_sweeps_apart(first: Sweep, second: Sweep) {
+  claim (first.key() == second.key())
+    == (first.tool == second.tool and is_permutation(first.fixed.touches, second.fixed.touches))
+
+  trial.keys_tell_trials_apart(first.fixed, second.fixed)
+}
+
 pub type Bench {
   pub readonly trial: Trial = Trial(),
   pub readonly sweep: Sweep = Sweep {},

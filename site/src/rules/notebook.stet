@@ -71,8 +71,17 @@ pub fn Notebook.listed_sweeps(self) -> List<(Sweep, Int)> {
   @sweeps.map(sweep => (sweep, marks.get(sweep.key()) else 0)).filter(((_, count)) => count >= 2)
 }
 
-pub spec fn Notebook.has_tried(self, trial: Trial) -> Bool {
-  any note in @notes { is_permutation(note.touches, trial.touches) }
+pub fn Notebook.has_tried(self, tried: Trial) -> Bool {
+  claim result == any note in @notes { is_permutation(note.touches, tried.touches) }
+
+  key = tried.key()
+  prove every note in @notes {
+    (note.key() == key) == is_permutation(note.touches, tried.touches)
+  } by {
+    trial.keys_tell_trials_apart(note, tried)
+  }
+
+  @notes.any(note => note.key() == key)
 }
 
 // The patches where the sweep's tool has been, with just its other touches, and the trial that it
@@ -91,11 +100,13 @@ pub fn Notebook.swept(self, sweep: Sweep) -> List<(Patch, Trial)> {
     }
   }
 
-  keys = @notes.map(note => note.key())
-  skin.patches
-    .filter(patch => sweep.fixed.touch_on(patch) is none)
-    .map(patch => (patch, sweep.fixed.plus(Touch { tool: sweep.tool, patch })))
-    .filter(((_, trial)) => keys.has(trial.key()))
+  var marks = List<(Patch, Trial)>()
+  for patch in skin.patches {
+    trial = sweep.fixed.plus(Touch { tool: sweep.tool, patch })
+    if sweep.fixed.touch_on(patch) is none and @has_tried(trial) { marks.push((patch, trial)) }
+  }
+
+  marks
 }
 
 pub data SavedNotebook { notes: List<Trial> = [], sweeps: List<Sweep> = [] }

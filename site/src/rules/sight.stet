@@ -186,6 +186,19 @@ pub proof fn the_notebook_tells_only_of_trials(
   claim seen.marks == twin_seen.marks
   claim Review(seen.findings, imagined) == Review(twin_seen.findings, imagined)
   claim Doubts(seen.findings, imagined) == Doubts(twin_seen.findings, imagined)
+
+  prove every tried: Trial {
+    if visit.notebook.has_tried(tried) { other.rises(tried) == tuft.rises(tried) }
+  } by {
+    if visit.notebook.notes.first_where(note => is_permutation(note.touches, tried.touches))
+        is some(note) {
+      nerve.order_does_not_matter(tuft, note, tried)
+      nerve.order_does_not_matter(other, note, tried)
+    }
+  }
+
+  prove marks_of(tuft, visit.notebook, bench.sweep) == marks_of(other, visit.notebook, bench.sweep)
+  prove seen.findings == twin_seen.findings
 }
 
 // During the wishes, nothing that's done on the arm changes what's seen. Only Tickle does.

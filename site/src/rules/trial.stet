@@ -72,6 +72,37 @@ fn key_of(a: Int, b: Int, c: Int) -> Int {
 
 pub proof fn keys_tell_trials_apart(first: Trial, second: Trial) {
   claim (first.key() == second.key()) == is_permutation(first.touches, second.touches)
+
+  prove every touch in first.touches { key_holds(first.key(), touch) } by {
+    key_holds_just_its_touches(first, touch)
+  }
+
+  prove every touch in second.touches { key_holds(second.key(), touch) } by {
+    key_holds_just_its_touches(second, touch)
+  }
+
+  prove every touch in first.touches {
+    key_holds(second.key(), touch) == second.touches.has(touch)
+  } by {
+    key_holds_just_its_touches(second, touch)
+  }
+
+  prove every touch in second.touches {
+    key_holds(first.key(), touch) == first.touches.has(touch)
+  } by {
+    key_holds_just_its_touches(first, touch)
+  }
+}
+
+spec fn key_holds(key: Int, touch: Touch) -> Bool {
+  opaque
+  key / 65536 == touch.number() + 1
+    or key / 256 % 256 == touch.number() + 1
+    or key % 256 == touch.number() + 1
+}
+
+proof fn key_holds_just_its_touches(trial: Trial, touch: Touch) {
+  claim key_holds(trial.key(), touch) == trial.touches.has(touch)
 }
 
 // Every choice of these touches, kept in their order. Among those of one size, the earliest lead.

@@ -173,6 +173,13 @@ pub fn Visit.note(edit self, monster: Monster, trial: Trial, sweep: Sweep? = non
 
   claim every note in @notebook.notes { note == trial or (old @notebook).notes.has(note) }
 
+  // No other note is lost, but for the oldest of 1,000.
+  claim every place, note in (old @notebook).notes {
+    note.key() == trial.key()
+      or @notebook.notes.has(note)
+      or (place == 0 and (old @notebook).notes.size == 1000)
+  }
+
   if @phase(monster) != :mapping { return }
   @notebook.note(trial)
   if sweep is some(current) { @notebook.note_sweep(current) }
