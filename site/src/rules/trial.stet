@@ -65,6 +65,7 @@ pub fn Trial.key(self) -> Int {
   }
 }
 
+// The three numbers are put in order, as digits in base 256.
 fn key_of(a: Int, b: Int, c: Int) -> Int {
   (low, high) = (min(a, min(b, c)), max(a, max(b, c)))
   (low * 256 + (a + b + c - low - high)) * 256 + high
@@ -77,23 +78,14 @@ pub proof fn keys_tell_trials_apart(first: Trial, second: Trial) {
     key_holds_just_its_touches(first, touch)
   }
 
-  prove every touch in second.touches { key_holds(second.key(), touch) } by {
-    key_holds_just_its_touches(second, touch)
-  }
+  prove every touch in second.touches { key_holds(second.key(), touch) }
 
-  prove every touch in first.touches {
-    key_holds(second.key(), touch) == second.touches.has(touch)
-  } by {
-    key_holds_just_its_touches(second, touch)
-  }
+  prove every touch in first.touches { key_holds(second.key(), touch) == second.touches.has(touch) }
 
-  prove every touch in second.touches {
-    key_holds(first.key(), touch) == first.touches.has(touch)
-  } by {
-    key_holds_just_its_touches(first, touch)
-  }
+  prove every touch in second.touches { key_holds(first.key(), touch) == first.touches.has(touch) }
 }
 
+// Each touch is one of the key's three digits.
 spec fn key_holds(key: Int, touch: Touch) -> Bool {
   opaque
   key / 65536 == touch.number() + 1
