@@ -226,6 +226,8 @@ pub fn check_map() {
 
 // This is answered as a wrong map is, but from the notes, so it costs nothing.
 pub fn show_trial_against() {
+  claim never uses Visit.check_map
+
   found = @review.clearest else return
   lay_out(found.trial, :surprised(@chosen_tuft, found.trial, found.did_rise))
 }

@@ -56,7 +56,7 @@ pub fn read_again() {
   game.hear_other_tab()
 }
 
-// Makes a move in the newest album, and saves it.
+// Makes a move in the newest album, and saves it. If it outranks the notes, they make room for it.
 pub fn change<R: Owned>(move: pure fn(edit Album) -> R, outranks_notes: Bool = false) -> R {
   read_again()
   if @rescued.take() is some(kept) { @slot.set(kept) }

@@ -80,3 +80,12 @@ test "on a phone, choosing a sweep brings the arm into view" {
   wait(1s)
   expect tab.bounding_box(css(arm)).y >= 0.0 and not tab.overflows_horizontally(css("html"))
 }
+
+test "random clicking in a notebook that has sweeps never breaks the page" {
+  set_time_limit(120s)
+  tab = open_swept()
+  tab.set_frame_rate(1)
+  tab.click("Doubts")
+  tab.run_random_steps(60)
+  expect tab.is_visible("The Ticklish Monster")
+}
