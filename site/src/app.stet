@@ -7,6 +7,7 @@ import ./help { Help }
 import ./mapping { Mapping }
 import ./remarks
 import ./roster { Roster }
+import ./rules/bench { Bench }
 import ./rules/nerve { Field }
 import ./rules/sight { Sight }
 import ./rules/skin
@@ -23,6 +24,14 @@ import ./words
 claim before Visit.check_map { game.catch_up returned false }
 claim before Visit.try_wish { game.catch_up returned false }
 claim before Visit.start_over { game.catch_up returned false }
+
+// A trial is noted only as it comes onto the arm. There's one way onto the arm, which notes it.
+claim before Visit.note(_, _, noted) {
+  any Bench.make(moved, _) returned brought { brought is not none and moved.trial == noted }
+}
+
+claim never uses Bench.make except [game.move_touches]
+claim never uses Visit.note except [game.note]
 
 // Only these may work out what a tuft feels, or a view could show a wish's result before Tickle.
 claim never uses Field.feeling_from except [

@@ -1,6 +1,6 @@
 // The state of the game, and the things that a player can do to it.
 import ./remarks { Remark }
-import ./rules/bench { Bench, Sweep }
+import ./rules/bench { Arrival, Bench, Move, Sweep }
 import ./rules/monster { Look, Monster }
 import ./rules/nerve { Taste, Tuft, Zone }
 import ./rules/review { Doubts, Review }
@@ -127,8 +127,7 @@ pub fn show_doubts(is_on: Bool) { @shows_doubts = is_on }
 pub fn choose_tool(choice: Tool) { @tool = choice }
 
 pub fn press(patch: Patch) {
-  before = copy @bench.trial
-  if not @bench.press(patch, @tool) {
+  if not @bench.can_press(patch) {
     @remark = :no_room
     return
   }
@@ -136,27 +135,33 @@ pub fn press(patch: Patch) {
   // The evidence against a map stays up while the player looks into it.
   if @remark is not some(:surprised(_, _, _)) { @remark = none }
   @attempt = none
-  if @bench.trial != before { note_trial(is_swept: true) }
+  move_touches(:press(patch, @tool))
 }
 
-pub fn drag_to(patch: Patch) {
-  before = copy @bench.trial
-  @bench.drag_to(patch)
-  if @bench.trial != before { note_trial(is_swept: true) }
+pub fn drag_to(patch: Patch) { move_touches(:drag_to(patch)) }
+
+pub fn release() { move_touches(:release) }
+
+// Every trial comes onto the arm through here. If there's nothing to note, nothing is saved.
+fn move_touches(move: Move) {
+  // While the monster is being mapped, whatever the move brings is noted.
+  claim any Bench.make(moved, made) returned brought {
+    made == move
+      and (old @phase != :mapping or brought is none or Visit.note(trial: moved.trial) called)
+  }
+
+  is_mapping = @phase == :mapping
+  arrival = @bench.make(move) else return
+  if is_mapping { note(arrival) }
 }
 
-pub fn release() {
-  before = copy @bench.trial
-  @bench.release()
-  if @bench.trial != before { note_trial() }
-}
+fn note(arrival: Arrival) {
+  proved require arrival.trial == @bench.trial
 
-// Notes what has just come onto the arm. If there's nothing to note, nothing is saved.
-fn note_trial(is_swept: Bool = false) {
-  trial = copy @bench.trial
-  sweep: Sweep? = if is_swept { @bench.sweep } else { none }
-  if @phase != :mapping or trial.touches.is_empty() { return }
-  play((saved, subject) => saved.note(subject, trial, sweep: sweep), outranks_notes: false)
+  play(
+    (saved, subject) => saved.note(subject, arrival.trial, sweep: arrival.sweep),
+    outranks_notes: false,
+  )
 }
 
 pub fn cancel_press() { @bench.cancel() }
@@ -164,17 +169,15 @@ pub fn cancel_press() { @bench.cancel() }
 pub fn clear_arm() { lay_out(Trial(), none) }
 
 fn lay_out(trial: Trial, comment: Remark?) {
-  @bench.lay_out(trial, @tool)
   @attempt = none
   @remark = comment
-  note_trial()
+  move_touches(:lay_out(trial, @tool))
 }
 
 pub fn choose_sweep(sweep: Sweep) {
-  @bench.take_up(sweep)
   @tool = sweep.tool
   forget_attempt()
-  note_trial()
+  move_touches(:take_up(sweep))
 }
 
 pub fn choose_tuft(tuft: Int) {

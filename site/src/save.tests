@@ -25,6 +25,25 @@ test "each step of a drag is noted, and what's left of a trial, and the answer t
   expect saved_notes(tab, 0) == ["fA1", "fB1", "fB1 iH4", "iH4", "fD3"]
 }
 
+test "a fourth touch that's refused isn't noted" {
+  tab = open_game()
+  tap_each(tab, "A1 B1 C1 D2")
+  expect speech(tab).starts_with("Three at once")
+  expect tally(tab) == "All 3 of your trials agree with this map."
+  expect saved_notes(tab, 0) == ["fA1", "fA1 fB1", "fA1 fB1 fC1"]
+}
+
+test "touches that were there when another tab started over aren't noted until they change" {
+  tab = open_game()
+  helpers.map_pip(tab)
+  tap_each(tab, "A1 B1 C1")
+  tab.store(:local, save_key, noted_save([]))
+  tap_each(tab, "D2")
+  expect saved_notes(tab, 0) == []
+  drag(tab, "C1 D1")
+  expect saved_notes(tab, 0) == ["fA1 fB1 fD1"]
+}
+
 test "marks survive a reload and a change of monster, on a bare arm" {
   tab = open_game()
   drag(tab, "B2 C2")

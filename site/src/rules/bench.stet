@@ -22,6 +22,17 @@ pub proof fn keys_tell_sweeps_apart(first: Sweep, second: Sweep) {
   trial.keys_tell_trials_apart(first.fixed, second.fixed)
 }
 
+// All the ways to change what's on the arm.
+pub type Move =
+  | press(patch: Patch, tool: Tool)
+  | drag_to(patch: Patch)
+  | release
+  | lay_out(trial: Trial, tool: Tool)
+  | take_up(sweep: Sweep)
+
+// A trial that has just come onto the arm, with its sweep if a touch was put down or dragged.
+pub data Arrival { trial: Trial, sweep: Sweep? = none }
+
 pub type Bench {
   pub readonly trial: Trial = Trial(),
   pub readonly sweep: Sweep = Sweep {},
@@ -29,6 +40,8 @@ pub type Bench {
 }
   // A touch that's held is on the arm.
   claim if @grip is some(grip) { @trial.touches.has(grip.touch) }
+  // No trial comes onto the arm without `make` telling of it.
+  claim every pub method except [make] { @trial == old @trial }
 
 pub fn Bench.new() -> Bench {
   claim result.trial.touches.is_empty()
@@ -38,9 +51,48 @@ pub fn Bench.new() -> Bench {
 
 pub fn Bench.held_patch(self) -> Patch? { @grip.map(grip => grip.touch.patch) }
 
+// A full arm can only be pressed on one of its touches.
+pub fn Bench.can_press(self, patch: Patch) -> Bool {
+  claim result == (@trial.touches.size < 3 or any touch in @trial.touches { touch.patch == patch })
+
+  not @trial.is_full() or @trial.touch_on(patch) is not none
+}
+
+// Makes a move, and returns what it has brought onto the arm. A trial that's laid out or taken up
+// counts even if it was there already.
+pub fn Bench.make(edit self, move: Move) -> Arrival? {
+  spec is_laid_out = move is :lay_out(_, _) | :take_up(_)
+  claim (result is not none)
+    == (not @trial.touches.is_empty() and (is_laid_out or @trial != old @trial))
+  claim if result is some(arrival) {
+    arrival.trial == @trial
+      and arrival.sweep == if move is :press(_, _) | :drag_to(_) { some(@sweep) } else { none }
+  }
+
+  // A press on a full arm brings nothing, so a touch that's refused is never taken for a trial.
+  claim if move is :press(_, _) and old @trial.touches.size == 3 { result is none }
+
+  before = copy @trial
+  match move {
+    :press(patch, tool) => _ = @press(patch, tool)
+    :drag_to(patch) => @drag_to(patch)
+    :release => @release()
+    :lay_out(trial, tool) => @lay_out(trial, tool)
+    :take_up(sweep) => @take_up(sweep)
+  }
+
+  if @trial.touches.is_empty() { return none }
+  match move {
+    :lay_out(_, _) | :take_up(_) => Arrival { trial: @trial }
+    _ if @trial == before => none
+    :press(_, _) | :drag_to(_) => Arrival { trial: @trial, sweep: @sweep }
+    :release => Arrival { trial: @trial }
+  }
+}
+
 // Takes hold of the touch on this patch, or else puts a new one there. Returns false if the arm
 // has no room for it.
-pub fn Bench.press(edit self, patch: Patch, tool: Tool) -> Bool {
+fn Bench.press(edit self, patch: Patch, tool: Tool) -> Bool {
   spec before = old @trial.touches
   spec is_taken = any touch in before { touch.patch == patch }
   claim result == (is_taken or before.size < 3)
@@ -54,13 +106,13 @@ pub fn Bench.press(edit self, patch: Patch, tool: Tool) -> Bool {
     return true
   }
 
-  if @trial.is_full() { return false }
+  if not @can_press(patch) { return false }
   @put_down(Touch { tool, patch }, @trial)
   true
 }
 
 // A touch stays where it is when it's dragged over another.
-pub fn Bench.drag_to(edit self, patch: Patch) {
+fn Bench.drag_to(edit self, patch: Patch) {
   spec before = old @trial.touches
   spec is_free = every touch in before { touch.patch != patch }
   claim if is_free and old @grip is some(held) {
@@ -76,7 +128,7 @@ pub fn Bench.drag_to(edit self, patch: Patch) {
   @put_down(Touch { ..grip.touch, patch }, @trial.without(grip.touch.patch))
 }
 
-pub fn Bench.release(edit self) {
+fn Bench.release(edit self) {
   spec before = old @trial.touches
   claim @grip is none
   claim if old @grip is some(held) and held.is_tap {
@@ -100,7 +152,7 @@ pub fn Bench.cancel(edit self) {
 
 // Replaces all that's on the arm. The sweep goes on with the last touch, or on a bare arm with
 // this tool.
-pub fn Bench.lay_out(edit self, trial: Trial, tool: Tool) {
+fn Bench.lay_out(edit self, trial: Trial, tool: Tool) {
   claim @trial == trial and @grip is none
 
   @trial = trial
@@ -114,7 +166,7 @@ pub fn Bench.lay_out(edit self, trial: Trial, tool: Tool) {
 }
 
 // Leaves just the sweep's other touches on the arm, so that a press with its tool carries it on.
-pub fn Bench.take_up(edit self, sweep: Sweep) {
+fn Bench.take_up(edit self, sweep: Sweep) {
   claim @trial == sweep.fixed and @sweep == sweep and @grip is none
 
   self = Bench { trial: sweep.fixed, sweep }

@@ -71,6 +71,22 @@ test "a press carries on a sweep that was taken up" {
     and bench.trial == written(feathers: "C2", strokes_in: "D2", ice: "H4")
 }
 
+test "a move tells of the trial that it brings, and a refused touch, a hold or a bare arm of none" {
+  var bench = Bench()
+  (pair, full) = (written(feathers: "A1 B1"), written(feathers: "A1 B1 C1"))
+  for _ in 0..2 {
+    expect bench.make(:lay_out(pair, :feather)) == Arrival { trial: pair }
+  }
+
+  swept = Arrival { trial: full, sweep: Sweep { fixed: pair } }
+  expect bench.make(:press(at("C1"), :feather)) == swept
+  expect bench.make(:drag_to(at("B1"))) is none and bench.make(:release) is none
+  expect bench.make(:press(at("D2"), :feather)) is none
+  expect bench.make(:press(at("C1"), :ice)) is none
+  expect bench.make(:release) == Arrival { trial: pair }
+  expect bench.make(:take_up(Sweep {})) is none and bench.trial == Trial()
+}
+
 // Few patches are used, so that the steps often meet.
 type Near = Int where 0 <= it <= 4
 type Step = press(Near, Tool) | drag_to(Near) | release | cancel | clear

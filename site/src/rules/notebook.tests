@@ -89,7 +89,7 @@ test "the list gives each sweep as many marks as it shows" (steps: List<(List<Ne
   for (patches, is_cold) in steps {
     var bench = Bench()
     for patch in patches {
-      _ = bench.press(patch, if is_cold and patch == 0 { :ice } else { :feather })
+      _ = bench.make(:press(patch, if is_cold and patch == 0 { :ice } else { :feather }))
       notebook.note(bench.trial)
       notebook.note_sweep(bench.sweep)
     }

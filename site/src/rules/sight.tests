@@ -8,7 +8,7 @@ const pip = family[0]
 fn seen(monster: Monster, trials: [Trial]) -> Sight {
   var bench = Bench(), visit = Visit()
   for trial in trials {
-    bench.lay_out(trial, :feather)
+    _ = bench.make(:lay_out(trial, :feather))
     visit.note(monster, trial)
   }
 
