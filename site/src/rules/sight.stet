@@ -18,6 +18,8 @@ pub data Sight {
   // For a wish, the touches are held above the skin, and aren't felt until the player says so.
   felt: Trial,
   standing: Pattern,
+  // Each confirmed tuft's excitement minus its calming, unless the skin is at rest.
+  sums: List<Int?>,
   // Whether the chosen tuft stood up, at each patch that the sweep has been over.
   marks: List<(Patch, Bool)>,
   // What the chosen tuft did in each trial that's noted.
@@ -38,6 +40,7 @@ pub fn Sight.new(
   spec phase_now = visit.phase(monster)
   claim result.phase == phase_now
   claim result.known.size == monster.tufts.size and result.standing.size == monster.tufts.size
+  claim result.sums.size == monster.tufts.size
   claim every place, tuft in monster.tufts {
     result.standing[place] == tuft.rises(result.felt)
       and result.known[place] == if visit.sketch(place).is_confirmed { some(tuft) } else { none }
@@ -80,13 +83,16 @@ pub fn Sight.new(
   felt = if phase == :wishing { attempt?.trial else Trial() } else { bench.trial }
   wish_number = attempt?.wish else visit.wishes_granted
   has_wish = phase == :wishing and wish_number < monster.wishes.size
+  known = List.filled_by(monster.tufts.size, place => {
+    if visit.sketch(place).is_confirmed { some(monster.tufts[place]) } else { none }
+  })
+
   Sight {
     phase,
-    known: List.filled_by(monster.tufts.size, place => {
-      if visit.sketch(place).is_confirmed { some(monster.tufts[place]) } else { none }
-    }),
+    known,
     felt,
     standing: pattern_from(monster.tufts, felt),
+    sums: known.map(tuft => sum_of(try tuft, felt)),
     marks: if phase == :mapping {
       marks_of(monster.tufts[chosen_tuft], visit.notebook, bench.sweep)
     } else {
@@ -100,6 +106,12 @@ pub fn Sight.new(
     wish_number,
     wished: if has_wish { monster.wishes[wish_number].pattern(monster.tufts) } else { none },
   }
+}
+
+fn sum_of(tuft: Tuft, felt: Trial) -> Int? {
+  if felt.touches.is_empty() { return none }
+  feeling = tuft.field.feeling(felt)
+  feeling.excitement - feeling.calming
 }
 
 fn marks_of(tuft: Tuft, notebook: Notebook, sweep: Sweep) -> List<(Patch, Bool)> {
