@@ -3,6 +3,7 @@ import widgets/tooltips
 import ./cursor
 import ./finished { Finished }
 import ./game
+import ./gauges { Gauges }
 import ./help { Help }
 import ./mapping { Mapping }
 import ./remarks
@@ -53,6 +54,7 @@ view Page() {
             {remarks.speech(game.profile, game.phase, game.wished, game.remark)}
           </p>
           <Stage/>
+          <Gauges/>
         </div>
         <Tray/>
       </section>

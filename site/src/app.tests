@@ -529,6 +529,7 @@ test "the help opens and closes, and leaves the arm as it was" {
   tap_each(tab, "C2")
   tab.click("How to play")
   expect tab.is_visible("How fur works") and tab.is_visible("Your notebook")
+  expect tab.is_visible("A tuft's gauge")
   tab.click("Got it")
   expect not tab.is_visible("How fur works")
   expect outcome(tab) == "Cherry stands up for a feather on C2."

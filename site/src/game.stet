@@ -1,6 +1,7 @@
 // The state of the game, and the things that a player can do to it.
 import ./remarks { Remark }
 import ./rules/bench { Arrival, Bench, Move, Sweep }
+import ./rules/gauge { gauges_of }
 import ./rules/monster { Look, Monster }
 import ./rules/nerve { Taste, Tuft, Zone }
 import ./rules/review { Doubts, Review }
@@ -49,6 +50,7 @@ pub live marks = @sight.marks
 pub live wish_number = @sight.wish_number
 pub live wished = @sight.wished
 
+pub live gauges = gauges_of(@profile, @sight, @bench.trial)
 pub live sketch = @visit.sketch(@chosen_tuft)
 pub live sweeps = @noted_visit.notebook.listed_sweeps()
 pub live is_hovering = @phase == :wishing and @attempt is none

@@ -1,10 +1,7 @@
 // The page mustn't give the puzzle away. These tests make trials that the player shouldn't be able
 // to tell apart, and compare all the text and the parts of the picture that could show a result.
-import json
 import test_tabs { BrowserTab, css, wait }
-import ./helpers { arm, center, color_at, on_arm, open_save, outcome, speech, tap_each, text_of }
-import ./rules/album { Album }
-import ./rules/skin
+import ./helpers { arm, center, color_at, on_arm, open_mapped, outcome, speech, tap_each, text_of }
 import ./scene/layout { Point }
 
 with test_tabs
@@ -12,25 +9,6 @@ with test_tabs
 // Nib's Cherry is ticklish at C2, C3 and D3. Mango is ticklish at D3 and calmed at D2, and Lime is
 // ticklish at F2 and calmed at G2. Nib wishes for Lime, then for Mango, and then for both.
 const nib_number = 2
-
-fn open_mapped(number: Size, maps_done: Int) -> BrowserTab {
-  guest = visitors.monster_numbered(number)
-  var saved = Album()
-  saved.last_monster = number
-  saved.play(number, guest, progress => {
-    for place, tuft in guest.tufts[..maps_done] {
-      for patch in skin.patches { progress.paint(place, patch, tuft.field.zones[patch]) }
-      progress.mark_taste(place, tuft.field.taste)
-      expect progress.check_map(guest, place) is none
-    }
-  })
-
-  tab = open_save(json.encode(saved))
-
-  // With this, the picture stays still unless something changes.
-  tab.set_reduced_motion(true)
-  tab
-}
 
 data Glimpse { text: Text, element_count: Int, colors: List<Text> }
 

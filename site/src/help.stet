@@ -42,6 +42,10 @@ pub view Help() {
         <dd>
           "when its excitement, minus its calming, reaches its number. Only what's on the arm now counts."
         </dd>
+        <dt>"A tuft's gauge"</dt>
+        <dd>
+          "shows the number that it needs and, once its map is confirmed, its sum for the touches that it feels, as in “1 of 2”, lighting up when that's enough."
+        </dd>
         <dt>"Some tufts"</dt>
         <dd>"feel only strokes in one direction, and nothing else at all."</dd>
       </dl>

@@ -1,7 +1,9 @@
 // Steps that the page tests share.
 import json
 import test_tabs { BrowserTab, TestColor, css, open_blank_tab }
+import ./rules/album { Album }
 import ./rules/skin
+import ./rules/visitors
 import ./scene/layout { Point }
 
 pub const arm = "canvas#arm"
@@ -18,6 +20,28 @@ pub fn open_save(save: Str) -> BrowserTab {
   tab = open_game()
   tab.store(:local, "ticklish-monster", save)
   tab.reload()
+  tab
+}
+
+// Opens on a monster whose first maps are confirmed, and whose first wishes are granted.
+pub fn open_mapped(number: Size, maps_done: Int, wishes_done: Int = 0) -> BrowserTab {
+  guest = visitors.monster_numbered(number)
+  var saved = Album()
+  saved.last_monster = number
+  saved.play(number, guest, progress => {
+    for place, tuft in guest.tufts[..maps_done] {
+      for patch in skin.patches { progress.paint(place, patch, tuft.field.zones[patch]) }
+      progress.mark_taste(place, tuft.field.taste)
+      expect progress.check_map(guest, place) is none
+    }
+
+    for wish in guest.wishes[..wishes_done] { expect progress.try_wish(guest, wish.example) }
+  })
+
+  tab = open_save(json.encode(saved))
+
+  // With this, the picture stays still unless something changes.
+  tab.set_reduced_motion(true)
   tab
 }
 

@@ -120,7 +120,7 @@ test "a tuft's nerve shows only once its map is right, and is dark when it calms
   tap_each(tab, "C2")
 
   // This is halfway along the curve from C2 to Cherry, in the middle of D1.
-  on_nerve = Point { x: 467.5, y: 356.0 }
+  on_nerve = Point { x: 467.5, y: 344.0 }
   wait(200ms)
   expect color_at(tab, on_nerve) == "#fde8d4"
   paint(tab, "C2 D2 D3")

@@ -10,8 +10,8 @@ with test_tabs
 fn drawn_standing(tab: BrowserTab) -> (Bool, Bool) {
   wait(1s)
   (
-    color_at(tab, Point { x: 505.0, y: 200.0 }) == "#ff5d7a",
-    color_at(tab, Point { x: 665.0, y: 200.0 }) == "#ffb238",
+    color_at(tab, Point { x: 505.0, y: 176.0 }) == "#ff5d7a",
+    color_at(tab, Point { x: 665.0, y: 176.0 }) == "#ffb238",
   )
 }
 

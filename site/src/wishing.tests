@@ -32,7 +32,7 @@ test "the first wish comes after the last map, on a cleared arm" {
 
 // The sky is clear, so anything that's drawn in it shows as opacity.
 fn is_sky_clear_at(tab: BrowserTab, x: F64) -> Bool {
-  pixel = helpers.on_arm(tab, Point { x, y: 200.0 })
+  pixel = helpers.on_arm(tab, Point { x, y: 176.0 })
   tab.color_at(css(helpers.arm), pixel.x, pixel.y).a == 0
 }
 
@@ -41,10 +41,10 @@ test "only the wished tuft has an outline, and the picture gives nothing away be
   tap_each(tab, "C2")
   wait(1s)
   expect is_sky_clear_at(tab, 505.0) and not is_sky_clear_at(tab, 665.0)
-  expect color_at(tab, Point { x: 467.5, y: 356.0 }) == "#fde8d4"
+  expect color_at(tab, Point { x: 467.5, y: 344.0 }) == "#fde8d4"
   tab.click("Tickle!")
   wait(1s)
-  expect color_at(tab, Point { x: 505.0, y: 200.0 }) == "#ff5d7a"
+  expect color_at(tab, Point { x: 505.0, y: 176.0 }) == "#ff5d7a"
 }
 
 test "nothing is felt until Tickle, and moving a touch goes back to resting skin" {

@@ -1,5 +1,6 @@
 // Trials and patterns, put into sentences.
 import ./rules/bench { Sweep }
+import ./rules/gauge { Gauge }
 import ./rules/monster { Pattern, tuft_names }
 import ./rules/nerve { Field, Tuft }
 import ./rules/review { Doubts, Review }
@@ -70,9 +71,18 @@ pub fn doubts_in(doubts: Doubts) -> Text {
 pub fn working(tuft: Tuft, trial: Trial) -> Text {
   feeling = tuft.field.feeling(trial)
   total = feeling.excitement - feeling.calming
-  sign = if total < 0 { "−" } else { "" }
-  "{feeling.excitement} excitement − {feeling.calming} calming = {sign}{total.abs()}"
+  "{feeling.excitement} excitement − {feeling.calming} calming = {signed(total)}"
 }
+
+pub fn reading(gauge: Gauge) -> Text {
+  if gauge.sum is some(sum) {
+    "{signed(sum)} of {gauge.threshold}"
+  } else {
+    "needs {gauge.threshold}"
+  }
+}
+
+fn signed(number: Int) -> Text { "{if number < 0 { "−" } else { "" }}{number.abs()}" }
 
 pub fn zones_of(field: Field, name: Str) -> Text {
   ticklish = listed(field.patches_in(:ticklish).map(skin.name_of))

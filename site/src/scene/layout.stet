@@ -33,11 +33,14 @@ pub fn hexagon(center: Point, radius: F64) -> List<Point> {
   List.filled_by(6, corner => center + polar((F64(corner) + 0.5) * tau / 6.0, radius))
 }
 
-// The tufts grow in a row along the top of the arm.
+// The tufts grow in a row along the top of the arm, with room under them for names and gauges.
 pub fn root_of(tuft: Int, count: Int) -> Point {
   spacing = min(160.0, 480.0 / F64(max(count - 1, 1)))
-  Point { x: 585.0 + spacing * (F64(tuft) - F64(count - 1) / 2.0), y: 272.0 }
+  Point { x: 585.0 + spacing * (F64(tuft) - F64(count - 1) / 2.0), y: 248.0 }
 }
+
+// The middle of a gauge's top edge, which is just under its tuft's name.
+pub fn gauge_top(tuft: Int, count: Int) -> Point { root_of(tuft, count) + Point { y: 23.0 } }
 
 // The mark for a patch where a tuft stood up.
 pub fn triangle(center: Point) -> List<Point> {
