@@ -378,12 +378,7 @@ test "a double click on Next monster doesn't paint the map that takes its place"
   expect tab.count(css("#map .ticklish")) == 1
 }
 
-// Taps a point of the window, whatever has come to be there.
-fn tap_at(tab: BrowserTab, spot: Point) {
-  page = tab.bounding_box(css("html"))
-  tab.finger_down(css("html"), spot.x - page.x, spot.y - page.y)
-  tab.finger_up()
-}
+fn tap_at(tab: BrowserTab, spot: Point) { helpers.touch_at(tab, [spot]) }
 
 // Taps this far across a button, and as far down it, and gives that point of the window.
 fn tap_into(tab: BrowserTab, button: Str, fraction: F64) -> Point {

@@ -63,6 +63,18 @@ pub fn drag(tab: BrowserTab, path: Str) {
   tab.pointer_up()
 }
 
+// Puts a finger on the first of these points of the window, whatever has come to be there, moves it
+// over the others, and lifts it.
+pub fn touch_at(tab: BrowserTab, path: [Point]) {
+  for i, spot in path {
+    page = tab.bounding_box(css("html"))
+    (x, y) = (spot.x - page.x, spot.y - page.y)
+    if i == 0 { tab.finger_down(css("html"), x, y) } else { tab.finger_move(css("html"), x, y) }
+  }
+
+  tab.finger_up()
+}
+
 pub fn tap_each(tab: BrowserTab, names: Str) {
   for name in names.words() { drag(tab, name) }
 }

@@ -91,3 +91,36 @@ test "a second finger is ignored, and an interrupted tap takes nothing off" {
   tap_each(tab, "C2")
   expect outcome(tab) == "The skin is at rest."
 }
+
+// Swipes by this much at a time until the target is all in view. Each swipe has to move the page.
+fn swipe_to(tab: BrowserTab, target: Str, height: F64, from: Point, distance: F64) {
+  loop {
+    box = tab.bounding_box(target)
+    if box.y >= 0.0 and box.y + box.height <= height { return }
+    helpers.touch_at(tab, [from, from + Point { y: distance }])
+    expect tab.bounding_box(target).y != box.y
+  }
+}
+
+test "on a phone held sideways, swipes go down to Check and back, and change nothing" {
+  set_time_limit(180s)
+  tab = open_game()
+  tab.set_frame_rate(1)
+  (width, height) = each((640, 360), (568, 320), (844, 390))
+  tab.resize(width, height)
+  swipe_to(tab, "Check Cherry's map", F64(height), Point { x: 40.0, y: 260.0 }, -200.0)
+  swipe_to(tab, css("h1"), F64(height), Point { x: 40.0, y: 60.0 }, 200.0)
+  expect outcome(tab) == "The skin is at rest." and tab.stored(:local, "ticklish-monster") is none
+}
+
+test "on a phone held sideways, a finger on a patch drags a feather and not the page" {
+  tab = open_game()
+  tab.resize(640, 360)
+  tab.scroll_by(css("h1"), 0.0, 250.0)
+  picture = tab.bounding_box(css(arm))
+  corner = Point { x: picture.x, y: picture.y }
+  helpers.touch_at(tab, ["C2", "D2", "E2"].map(name => corner + on_arm(tab, center(name))))
+  expect tab.bounding_box(css(arm)) == picture
+  expect outcome(tab) == "Mango stands up for a feather on E2."
+  expect helpers.tally(tab) == "2 of your 3 trials go against this map."
+}
