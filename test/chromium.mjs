@@ -62,10 +62,48 @@ async function openTab(profile) {
       return (await send("Runtime.evaluate", options)).result.value;
     },
     async close() {
-      browser.kill();
+      // If it were killed, its helpers might go on writing to the profile as that's removed.
+      browser.stdio[3].write(JSON.stringify({ id: ++lastId, method: "Browser.close" }) + "\0");
       await closed;
     },
   };
+}
+
+// This runs in the page, before its own script. With no GPU, every frame of the picture is slow.
+function prepare(save) {
+  localStorage.setItem("ticklish-monster", save);
+  const nextFrame = requestAnimationFrame;
+  window.requestAnimationFrame = draw => setTimeout(() => nextFrame(draw), 100);
+}
+
+// Opens the page from this save, on a screen of this size.
+export async function openGame(tab, url, { width, height, hasTouch = true, save = "{}" }) {
+  await tab.send("Emulation.setDeviceMetricsOverride", {
+    width, height, deviceScaleFactor: 1, mobile: hasTouch,
+  });
+  await tab.send("Emulation.setTouchEmulationEnabled", { enabled: hasTouch });
+  const source = `(${prepare})(${JSON.stringify(save)})`;
+  const script = await tab.send("Page.addScriptToEvaluateOnNewDocument", { source });
+  await tab.visit(url);
+  await tab.send("Page.removeScriptToEvaluateOnNewDocument", script);
+
+  // The first screen comes as HTML, and the picture is drawn once the page's script has started.
+  await tab.run(async () => {
+    const arm = () => document.querySelector("#arm").getContext("2d");
+    do await new Promise(requestAnimationFrame);
+    while (arm().getImageData(800, 700, 1, 1).data[3] == 0);
+  });
+}
+
+// Puts fingers down or moves them, or with no points lifts them.
+export function touch(tab, type, ...points) {
+  const touchPoints = points.map(({ x, y }, id) => ({ x, y, id }));
+  return tab.send("Input.dispatchTouchEvent", { type, touchPoints });
+}
+
+export function fail(message) {
+  console.error(message);
+  process.exitCode = 1;
 }
 
 // Gives `steps` a blank tab and the site's address, and tidies up after them.

@@ -4,8 +4,8 @@
 //
 // This is a script because a page test can't list an element's attributes or computed styles.
 import { withTab } from "./chromium.mjs";
+import { saveFor } from "./saves.mjs";
 
-// Each map is its ticklish patches, its calming ones, and what it answers to.
 const pip = { number: 0, maps: [["C2 D2 D3"], ["D2 E2 E3 F2"]] };
 const nib = { number: 2, maps: [["C2 C3 D3"], ["D3", "D2 E3 D4"], ["F2", "F1 G1 E2 G2 F3 G3"]] };
 const swoosh = {
@@ -33,17 +33,6 @@ const cases = [
   },
   { ...swoosh, wish: 1, tools: ["Stroke to shoulder"], trials: ["A1", "C2", "D2", "E2"] },
 ];
-
-function saveFor({ number, maps, wish, hasMissed = false }) {
-  const patches = [..."1234"].flatMap(row => [..."ABCDEFGH"].map(column => column + row));
-  const sketches = maps.map(([ticklish, calming = "", taste = "anything"], tuft) => {
-    const zoneOf = patch =>
-      ticklish.includes(patch) ? "ticklish" : calming.includes(patch) ? "calming" : "plain";
-    return [tuft, { map: { zones: patches.map(zoneOf), taste }, is_confirmed: true }];
-  });
-  const visit = { sketches, wishes_granted: wish - 1, had_missed_wish: hasMissed };
-  return JSON.stringify({ visits: [[number, visit]], last_monster: number });
-}
 
 // This runs in the page.
 function installProbe() {

@@ -1,0 +1,143 @@
+#!/usr/bin/env node
+// Wherever the page has stopped, a swipe can take it on or back, from a square of the screen that's
+// 40 pixels across, and that changes nothing else. A finger on any part of a patch never scrolls.
+//
+// This is a script because a page test can't ask what's at a point, or leave the page zoomed in.
+import { setTimeout as sleep } from "node:timers/promises";
+import { fail, openGame, touch, withTab } from "./chromium.mjs";
+import { granPhases } from "./saves.mjs";
+
+const side = 40;
+const swipeLength = 80;
+
+// A browser's bars leave less of a phone's screen than its full size.
+const screens = [
+  [640, 360], [568, 320], [844, 390], [480, 320], [568, 232], [641, 280], [932, 330], [1001, 400],
+  [320, 480], [390, 800], [768, 1024], [1024, 600],
+];
+
+// This runs in the page.
+function installProbe(side, swipeLength) {
+  const grid = 20;
+  const steps = (from, to) =>
+    Array.from({ length: Math.floor((to - from) / grid) + 1 }, (_, i) => from + i * grid);
+
+  // A list that scrolls by itself may be very long, so a swipe in one doesn't count.
+  function scrollsPage(x, y) {
+    for (let at = document.elementFromPoint(x, y); at != document.documentElement; at = at.parentElement) {
+      const { touchAction, overflowY } = getComputedStyle(at);
+      if (!/auto|manipulation|pan-y/.test(touchAction)) return false;
+      if (overflowY == "auto" && at.scrollHeight > at.clientHeight + 1) return false;
+    }
+    return true;
+  }
+
+  // Finds a square with room for a finger to go up (-1) or down (1) from any part of it.
+  function squareFor(way) {
+    const [top, bottom] = way < 0 ? [swipeLength, innerHeight] : [0, innerHeight - swipeLength];
+    for (const y of steps(top, bottom - side - 1)) {
+      for (const x of steps(0, innerWidth - side - 1)) {
+        const isFree = steps(x, x + side).every(i => steps(y, y + side).every(j => scrollsPage(i, j)));
+        if (isFree) return { x, y };
+      }
+    }
+  }
+
+  window.probe = {
+    stops() {
+      const end = document.documentElement.scrollHeight - innerHeight;
+      const ways = top => [...(top < end ? [-1] : []), ...(top > 0 ? [1] : [])];
+      return [...steps(0, end - 1), end].flatMap(top => {
+        scrollTo(0, top);
+        return ways(top).map(way => ({ top, way, square: squareFor(way) }));
+      });
+    },
+
+    // The maps' patches give the arm's too, since both are in the units of a picture 1100 wide.
+    patchesThatScroll() {
+      const found = new Set();
+      for (const surface of document.querySelectorAll("#arm, #map")) {
+        for (const patch of document.querySelector("svg:has(.patch)").querySelectorAll(".patch")) {
+          const corners = [...patch.querySelector(".skin").points];
+          for (const corner of corners) {
+            const place = () => {
+              if (surface.id == "map") return corner.matrixTransform(surface.getScreenCTM());
+              const { x, y, width } = surface.getBoundingClientRect();
+              return { x: x + corner.x * width / 1100, y: y + corner.y * width / 1100 };
+            };
+            scrollBy(0, place().y - innerHeight / 2);
+            const { x, y } = place();
+            if (x < innerWidth && scrollsPage(x, y)) found.add(patch.querySelector(".name").textContent);
+          }
+        }
+      }
+      return [...found];
+    },
+
+    game: () => [document.body.innerText, localStorage.getItem("ticklish-monster")].join(),
+  };
+}
+
+// The finger rests before it lifts, so that the page isn't flung.
+async function swipe(tab, from, way) {
+  await touch(tab, "touchStart", from);
+  for (const part of [0.5, 1]) {
+    await touch(tab, "touchMove", { x: from.x, y: from.y + way * swipeLength * part });
+  }
+  await sleep(100);
+  await touch(tab, "touchEnd");
+}
+
+async function checkSwipes(tab, name, tries) {
+  await tab.run(installProbe, side, swipeLength);
+  const loose = await tab.run(() => probe.patchesThatScroll());
+  if (loose.length > 0) fail(`${name}: a finger on ${loose.join(", ")} would scroll`);
+
+  const stops = await tab.run(() => probe.stops());
+  const stuck = stops.filter(stop => !stop.square).map(stop => stop.top);
+  if (stuck.length > 0) return fail(`${name}: stuck at places from ${stuck[0]} to ${stuck.at(-1)}`);
+
+  // Those squares were found by their styles, so some are tried with a finger too.
+  const before = await tab.run(() => probe.game());
+  for (let i = 0; i < tries; i++) {
+    const { top, way, square } = stops[Math.floor(stops.length * (i + 0.5) / tries)];
+    await tab.run(top => {
+      scrollTo(0, top);
+      return new Promise(requestAnimationFrame);
+    }, top);
+    await swipe(tab, { x: square.x + side, y: square.y + side }, way);
+    const moved = await tab.run(() => scrollY) - top;
+    if (moved * way >= 0) fail(`${name}: a swipe at ${top} moved the page by ${moved}`);
+  }
+
+  if (await tab.run(() => probe.game()) != before) fail(`${name}: swipes changed the game`);
+}
+
+// Zoomed in, the skin or the map can fill the screen, and then two fingers are the only way out.
+async function checkZoom(tab, surface) {
+  await tab.send("Emulation.setPageScaleFactor", { pageScaleFactor: 4 });
+  await tab.run(async surface => {
+    document.querySelector(surface).scrollIntoView({ block: surface == "#arm" ? "end" : "center", inline: "center" });
+    for (let frame = 0; frame < 3; frame++) await new Promise(requestAnimationFrame);
+  }, surface);
+  const fingers = gap => [{ x: 80 - gap, y: 20 }, { x: 80 + gap, y: 20 }];
+  await touch(tab, "touchStart", ...fingers(40));
+  for (const gap of [30, 20, 10]) await touch(tab, "touchMove", ...fingers(gap));
+  await touch(tab, "touchEnd");
+  if (await tab.run(() => visualViewport.scale) >= 4) fail(`a pinch on ${surface} didn't zoom out`);
+}
+
+await withTab(async (tab, url) => {
+  for (const [i, [width, height]] of screens.entries()) {
+    for (const [phase, save] of Object.entries(granPhases)) {
+      if (phase != "mapping" && i > 2) continue;
+      await openGame(tab, url, { width, height, save });
+      await checkSwipes(tab, `${width} by ${height}, ${phase}`, phase == "mapping" && i < 3 ? 9 : 1);
+    }
+  }
+
+  for (const surface of ["#arm", "#map"]) {
+    await openGame(tab, url, { width: 640, height: 360 });
+    await checkZoom(tab, surface);
+  }
+});
