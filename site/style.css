@@ -37,6 +37,10 @@ html, body { background: #180f33 }
   align-items: start;
 }
 
+/* A finger on a patch drags or paints. Zoomed in, patches may fill the screen, so two can leave. */
+main { --patch-gestures: none }
+main.zoomed { --patch-gestures: pinch-zoom }
+
 .notebook {
   display: grid;
   gap: 12px;
@@ -130,6 +134,11 @@ html, body { background: #180f33 }
   .toasts { --toasts-inset: 3px auto auto 8px; max-width: calc(100vw - 124px) }
   .toast { padding-block: 0 }
   .notebook { width: min(100%, 560px); margin-inline: auto }
+}
+
+/* Held sideways, a phone can be filled by the map, so there's room on each side to swipe in. */
+@media (min-width: 400px) and (max-width: 1000px) and (orientation: landscape) {
+  .notebook { max-width: calc(100vw - 96px) }
 }
 
 /* On a phone, the speech moves out of the picture, and the hand is cropped to enlarge the skin. */

@@ -20,6 +20,7 @@ import ./step { DoubleTapGuard }
 import ./tray { Tray }
 import ./wishing { Wishing }
 import ./words
+import ./zoom
 
 // A move that can't be undone is only made on a visit that the player has been shown.
 claim before Visit.check_map { game.catch_up returned false }
@@ -47,7 +48,7 @@ view Page() {
       <Roster/>
       <div class="settings"><SoundSwitch/><Help/></div>
     </header>
-    <main>
+    <main class.zoomed={zoom.is_zoomed}>
       <section class="lab">
         <div id="theater" class="theater">
           <p class="speech" role="status">

@@ -127,8 +127,8 @@ test "a lit gauge differs by more than color, and a press on one changes nothing
   expect gauges(tab) == "2 of 2*, needs 2" and tab.bounding_box(cherry).width > 1.2 * unlit.width
   saved = tab.stored(:local, "ticklish-monster")
   point = on_arm(tab, layout.gauge_top(0, 2) + Point { y: 10.0 })
-  tab.finger_down(css(arm), point.x, point.y)
-  tab.finger_up()
+  picture = tab.bounding_box(css(arm))
+  helpers.touch_at(tab, [Point { x: picture.x, y: picture.y } + point])
   expect gauges(tab) == "2 of 2*, needs 2" and tab.stored(:local, "ticklish-monster") == saved
 }
 

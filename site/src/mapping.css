@@ -6,7 +6,7 @@
 .heading { position: relative; display: flex; align-items: center; justify-content: space-between; gap: 8px; min-height: 24px }
 .switch { display: flex; align-items: center; gap: 6px; font-weight: 700 }
 
-svg { display: block; width: 100%; cursor: crosshair; touch-action: none; user-select: none }
+svg { display: block; width: 100%; cursor: crosshair; touch-action: var(--patch-gestures); user-select: none }
 svg:focus:not(:focus-visible) { outline: none }
 
 /* Room is kept for two lines, so that the brushes don't move as the words change. */

@@ -115,6 +115,9 @@ fn carry(from: Patch, to: Patch) {
   game.cancel_press()
 }
 
+// A click beside the skin is still a click on the picture.
+fn focus_arm() { document.element("canvas#arm").focus(prevent_scroll: true) }
+
 pub view Stage() {
   <canvas
     id="arm"
@@ -133,4 +136,5 @@ pub view Stage() {
     on.pointerleave={cursor.point_at(none)}
     on.keydown={key_down(event)}
   ></canvas>
+  <div class="surround" aria-hidden="true" on.mousedown.prevent={focus_arm()}></div>
 }

@@ -124,3 +124,13 @@ test "on a phone held sideways, a finger on a patch drags a feather and not the 
   expect outcome(tab) == "Mango stands up for a feather on E2."
   expect helpers.tally(tab) == "2 of your 3 trials go against this map."
 }
+
+test "a click beside the skin gives the arm the keys, and doesn't move the page" {
+  tab = open_game()
+  tab.resize(640, 360)
+  picture = tab.bounding_box(css(arm))
+  tab.point_at(css("html"), 400.0, picture.y + 50.0)
+  tab.pointer_down()
+  tab.pointer_up()
+  expect tab.is_focused(css(arm)) and tab.bounding_box(css(arm)) == picture
+}
