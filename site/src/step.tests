@@ -1,0 +1,72 @@
+// The second half of a double press. app.tests plays whole visits by double clicks and taps.
+import test_tabs { BrowserTab, css, wait }
+import ./helpers { open_game, open_mapped, paint, patches_in, speech, text_of, touch_at }
+import ./scene/layout { Point }
+
+with test_tabs
+
+fn middle_of(tab: BrowserTab, target: Str) -> Point {
+  box = tab.bounding_box(target)
+  Point { x: box.x + box.width / 2.0, y: box.y + box.height / 2.0 }
+}
+
+test "a double press on Got it closes the help, and doesn't paint the map behind it" {
+  set_time_limit(180s)
+  (width, height, by_finger) = each((412, 915, true), (768, 1024, true), (390, 800, false))
+  tab = open_game()
+  tab.set_frame_rate(1)
+  tab.resize(width, height)
+  paint(tab, "C2 D2 D3")
+  tab.click("Calming")
+  saved = tab.stored(:local, "ticklish-monster")
+  tab.click("How to play")
+  tab.hover("Got it")
+  if by_finger {
+    spot = middle_of(tab, "Got it")
+    tab.tap("Got it")
+    wait(120ms)
+    touch_at(tab, [spot])
+  } else {
+    tab.double_click("Got it")
+  }
+
+  expect patches_in(tab, "#map .calming") == "" and tab.stored(:local, "ticklish-monster") == saved
+  expect not tab.is_visible("How fur works") and tab.is_focused("How to play")
+  wait(1s)
+  tab.click("Check Cherry's map")
+  expect speech(tab) == "Yes! That's exactly how Cherry feels."
+}
+
+test "a double click that brings up a map doesn't open its list, and a later click does" {
+  set_time_limit(120s)
+  (button, name) = each(("Next monster", "Plondle"), ("Start over", "Gran"))
+  tab = open_mapped(5, 5, wishes_done: 4)
+  tab.resize(1366, 768)
+  tab.double_click(button)
+  expect text_of(tab, "h2") == "Map {name}'s tufts" and patches_in(tab, "#map .ticklish") == ""
+  expect tab.count(css("select:open")) == 0 and tab.is_focused(css(".notebook"))
+  wait(1s)
+  tab.click("Cherry answers to")
+  expect tab.count(css("select:open")) == 1
+}
+
+// No test can press in the browser's own list, and the page can't see what does, so keys stand in.
+test "a double press on a choice of stroke doesn't check the map, whose button the list covered" {
+  set_time_limit(120s)
+  tab = open_game()
+  paint(tab, "C2 D2 D3")
+  is_opened_by_pointer = each(true, false)
+  if is_opened_by_pointer {
+    tab.click("Cherry answers to")
+  } else {
+    tab.press_in("Cherry answers to", "space")
+  }
+
+  for key in ["down", "enter"] { tab.press(key) }
+  expect tab.value("Cherry answers to") == "strokes_out"
+  tab.click("Check Cherry's map")
+  expect speech(tab).starts_with("Why am I") == is_opened_by_pointer
+  wait(1s)
+  tab.click("Check Cherry's map")
+  expect speech(tab).starts_with("Ooh!")
+}
