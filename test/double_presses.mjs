@@ -120,7 +120,7 @@ async function check(tab, url, pointer, name, { save, presses }) {
 
   await probe("bring", "nav button:nth-child(3)", spot);
   await sleep(500);
-  await press(tab, pointer, spot, seconds + 0.6, 1);
+  await press(tab, pointer, spot, Date.now() / 1000, 1);
   if (!(await probe("state")).text.includes("Map Nib's tufts")) {
     fail(`${name}, by ${pointer}: a later press didn't count`);
   }

@@ -16,7 +16,7 @@ import ./rules/visit { Visit }
 import ./rules/visitors
 import ./sound { SoundSwitch }
 import ./stage { Stage }
-import ./step { DoubleTapGuard }
+import ./step { DoublePressGuard }
 import ./tray { Tray }
 import ./wishing { Wishing }
 import ./words
@@ -42,7 +42,7 @@ claim never uses Field.feeling_from except [
 ]
 
 view Page() {
-  <DoubleTapGuard class="page dark">
+  <DoublePressGuard class="page dark">
     <header>
       <h1>"The Ticklish Monster"</h1>
       <Roster/>
@@ -70,7 +70,7 @@ view Page() {
     <Whereabouts/>
     <toasts.ToastList/>
     <tooltips.Tooltips/>
-  </DoubleTapGuard>
+  </DoublePressGuard>
 }
 
 // Tells a screen reader which patch the cursor is on.

@@ -1,6 +1,6 @@
 // The second half of a double press. app.tests plays whole visits by double clicks and taps.
 import test_tabs { BrowserTab, css, wait }
-import ./helpers { open_game, open_mapped, paint, patches_in, speech, text_of, touch_at }
+import ./helpers { map, open_game, open_mapped, paint, patches_in, speech, text_of, touch_at }
 import ./scene/layout { Point }
 
 with test_tabs
@@ -23,7 +23,9 @@ test "a double press on Got it closes the help, and doesn't paint the map behind
   tab.hover("Got it")
   if by_finger {
     spot = middle_of(tab, "Got it")
-    tab.tap("Got it")
+    size = tab.bounding_box("Got it")
+    tab.finger_down("Got it", size.width / 2.0, size.height / 2.0)
+    tab.finger_up()
     wait(120ms)
     touch_at(tab, [spot])
   } else {
@@ -69,4 +71,29 @@ test "a double press on a choice of stroke doesn't check the map, whose button t
   wait(1s)
   tab.click("Check Cherry's map")
   expect speech(tab).starts_with("Ooh!")
+}
+
+test "a double click on the warning that nothing could be saved doesn't paint the map behind it" {
+  tab = open_game()
+  tab.set_frame_rate(1)
+  tab.resize(390, 800)
+  tab.set_storage_full(true)
+  tab.click("Sound")
+  tab.scroll_by(css("h1"), 0.0, middle_of(tab, css(map)).y - middle_of(tab, "Dismiss").y)
+  expect tab.bounding_box(css(map)).overlaps(tab.bounding_box("Dismiss"))
+  tab.double_click("Dismiss")
+  expect not tab.is_visible("Dismiss") and patches_in(tab, "#map .ticklish") == ""
+  wait(1s)
+  tab.pointer_down()
+  tab.pointer_up()
+  expect tab.count(css("#map .ticklish")) == 1
+}
+
+test "a double click in a wide window's margin closes the help, and leaves the focus on its button" {
+  tab = open_game()
+  tab.resize(1600, 700)
+  tab.click("How to play")
+  tab.point_at(css("dialog"), -400.0, 100.0)
+  tab.double_click(css("dialog"))
+  expect not tab.is_visible("How fur works") and tab.is_focused("How to play")
 }
