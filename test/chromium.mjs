@@ -20,6 +20,7 @@ function serveSite() {
 // Starts Chromium, and gives a function that sends a command to a tab by the DevTools protocol.
 async function openTab(profile) {
   const flags = ["--headless", "--remote-debugging-pipe", `--user-data-dir=${profile}`];
+  flags.push("--autoplay-policy=document-user-activation-required");
   if (process.env.STET_NO_BROWSER_SANDBOX == "1") flags.push("--no-sandbox");
   const browser = spawn(process.env.CHROME_PATH ?? process.env.CHROME ?? "chromium", flags, {
     stdio: ["ignore", "ignore", "ignore", "pipe", "pipe"],

@@ -1,0 +1,96 @@
+#!/usr/bin/env node
+// A sound starts within half a second of its cause, or not at all.
+//
+// This is a script because a page test can't listen, and its clock isn't the one that sound keeps.
+import { setTimeout as sleep } from "node:timers/promises";
+import { fail, openGame, touch, withTab } from "./chromium.mjs";
+
+// This runs in the page. It notes when each note that reaches the speaker really starts.
+function installProbe() {
+  const voices = { 392: "Cherry", 440: "Mango" };
+  const heard = [], causes = [], waiting = new Set(), outputs = new Map(), pitches = new Map();
+  function spy(type, name, hear) {
+    const real = type.prototype[name];
+    type.prototype[name] = function (...values) {
+      hear(this, ...values);
+      return real.apply(this, values);
+    };
+  }
+
+  spy(AudioNode, "connect", (node, output) => outputs.set(node, output));
+  spy(AudioNode, "disconnect", node => outputs.delete(node));
+  spy(AudioParam, "exponentialRampToValueAtTime", (param, value) => pitches.set(param, value));
+  spy(OscillatorNode, "start", (tone, when) => waiting.add({ tone, when }));
+  const isAudible = node => node && (node == node.context.destination || isAudible(outputs.get(node)));
+  setInterval(() => {
+    for (const note of waiting) {
+      const { tone, when } = note, age = tone.context.currentTime - when;
+      if (age <= 0) continue;
+      waiting.delete(note);
+      const voice = voices[pitches.get(tone.frequency)] ?? "fanfare";
+      if (isAudible(tone)) heard.push({ voice, time: performance.now() - 1000 * age });
+    }
+  }, 5);
+
+  // Whatever makes a tuft stand up changes this sentence.
+  const outcome = document.querySelector("#outcome");
+  new MutationObserver(() => causes.push({ text: outcome.innerText, time: performance.now() }))
+    .observe(outcome, { subtree: true, childList: true, characterData: true });
+
+  window.probe = {
+    // A giggle has three notes, and the fanfare five.
+    sounds() {
+      const counts = {};
+      const isFirst = ({ voice }) => (counts[voice] = (counts[voice] ?? 0) + 1) % (voice == "fanfare" ? 5 : 3) == 1;
+      return heard.filter(isFirst).map(({ voice, time }) => {
+        const isCause = cause => cause.text.includes(voice == "fanfare" ? " stand" : voice);
+        const rises = causes.filter((cause, i) => isCause(cause) && !(i > 0 && isCause(causes[i - 1])));
+        const cause = rises.findLast(cause => cause.time < time + 50);
+        return { voice, delay: Math.round(time - cause?.time) };
+      });
+    },
+
+    placeOf(name) {
+      const label = [...document.querySelectorAll(".patch .name")].find(it => it.textContent == name);
+      const { x, y, width } = document.querySelector("#arm").getBoundingClientRect();
+      const unit = width / 1100;
+      return { x: x + label.getAttribute("x") * unit, y: y + (label.getAttribute("y") - 31) * unit };
+    },
+  };
+}
+
+// Presses the first patch, takes this long to move over the others, and lets go.
+async function drag(tab, pointer, path, ms) {
+  const places = await tab.run(names => names.map(probe.placeOf), path.split(" "));
+  const mouse = (type, place) =>
+    tab.send("Input.dispatchMouseEvent", { type, ...place, button: "left", clickCount: 1 });
+  for (const [i, place] of places.entries()) {
+    if (pointer == "finger") await touch(tab, i == 0 ? "touchStart" : "touchMove", place);
+    else await mouse(i == 0 ? "mousePressed" : "mouseMoved", place);
+    await sleep(ms / places.length);
+  }
+  await (pointer == "finger" ? touch(tab, "touchEnd") : mouse("mouseReleased", places.at(-1)));
+}
+
+// Each has a new browser, which forbids sound until it has been tapped or clicked.
+function listen(name, { pointer, save, expected }, steps) {
+  return withTab(async (tab, url) => {
+    await openGame(tab, url, { width: 390, height: 800, hasTouch: pointer == "finger", save });
+    await tab.run(installProbe);
+    await steps(tab);
+    await sleep(1000);
+    const sounds = await tab.run(() => probe.sounds());
+    const voices = sounds.map(sound => sound.voice).join(" ");
+    if (voices != expected || !sounds.every(sound => sound.delay <= 500)) {
+      fail(`${name}: expected ${expected} on time, and heard ${JSON.stringify(sounds)}`);
+    }
+  });
+}
+
+for (const [pointer, expected] of [["finger", "Cherry"], ["mouse", "Cherry Mango Mango Cherry Cherry"]]) {
+  await listen(`a first drag by ${pointer}`, { pointer, expected }, async tab => {
+    await drag(tab, pointer, "A2 B2 C2 D2 E2 F2 G2 H2 H3 G3 F3 E3 D3 C3 B3 A3", 3000);
+    await sleep(2000);
+    await drag(tab, pointer, "C2", 50);
+  });
+}
