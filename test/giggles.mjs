@@ -4,6 +4,7 @@
 // This is a script because a page test can't listen, and its clock isn't the one that sound keeps.
 import { setTimeout as sleep } from "node:timers/promises";
 import { fail, openGame, touch, withTab } from "./chromium.mjs";
+import { saveFor } from "./saves.mjs";
 
 // This runs in the page. It notes when each note that reaches the speaker really starts.
 function installProbe() {
@@ -37,7 +38,27 @@ function installProbe() {
   new MutationObserver(() => causes.push({ text: outcome.innerText, time: performance.now() }))
     .observe(outcome, { subtree: true, childList: true, characterData: true });
 
+  const press = label => [...document.querySelectorAll("button")].find(it => it.innerText == label).click();
+  const sleep = ms => new Promise(resolve => setTimeout(resolve, ms));
+
   window.probe = {
+    press,
+
+    // Presses Tickle, and stops the sound's clock between these times after it, as a call might.
+    async tickleHeldUp(from, until) {
+      const { context } = [...outputs.keys()][0];
+      const resume = context.resume.bind(context);
+      const hold = () => {
+        context.resume = () => new Promise(() => {});
+        return context.suspend();
+      };
+      if (from == 0) await hold();
+      press("Tickle!");
+      if (from > 0) sleep(from).then(hold);
+      await sleep(until);
+      await resume();
+    },
+
     // A giggle has three notes, and the fanfare five.
     sounds() {
       const counts = {};
@@ -81,8 +102,8 @@ function listen(name, { pointer, save, expected }, steps) {
     await sleep(1000);
     const sounds = await tab.run(() => probe.sounds());
     const voices = sounds.map(sound => sound.voice).join(" ");
-    if (voices != expected || !sounds.every(sound => sound.delay <= 500)) {
-      fail(`${name}: expected ${expected} on time, and heard ${JSON.stringify(sounds)}`);
+    if (voices != (expected ?? voices) || !sounds.every(sound => sound.delay <= 500)) {
+      fail(`${name}: expected ${expected ?? "sounds"} on time, and heard ${JSON.stringify(sounds)}`);
     }
   });
 }
@@ -92,5 +113,22 @@ for (const [pointer, expected] of [["finger", "Cherry"], ["mouse", "Cherry Mango
     await drag(tab, pointer, "A2 B2 C2 D2 E2 F2 G2 H2 H3 G3 F3 E3 D3 C3 B3 A3", 3000);
     await sleep(2000);
     await drag(tab, pointer, "C2", 50);
+  });
+}
+
+await listen("a first tap", { pointer: "finger", expected: "Cherry" }, tab => drag(tab, "finger", "C2", 50));
+
+// A missed wish gives Cherry's giggle. Then one that's granted gives Mango's, and the fanfare.
+const save = saveFor({ number: 0, maps: [["C2 D2 D3"], ["D2 E2 E3 F2"]] });
+const holdUps = [
+  [0, 100, "Cherry Mango fanfare"], [0, 330], [0, 550, "Cherry"], [0, 1500, "Cherry"], [100, 700],
+];
+for (const [from, until, expected] of holdUps) {
+  await listen(`held up from ${from} to ${until} ms`, { pointer: "mouse", save, expected }, async tab => {
+    await drag(tab, "mouse", "C2", 200);
+    await tab.run(() => probe.press("Tickle!"));
+    await sleep(600);
+    await drag(tab, "mouse", "C2 F2", 0);
+    await tab.run((from, until) => probe.tickleHeldUp(from, until), from, until);
   });
 }
