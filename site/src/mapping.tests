@@ -328,3 +328,13 @@ test "nothing moves as the count comes and changes, even with 1,000 notes" {
   expect tally(tab).starts_with("All ") and tab.bounding_boxes(controls) == before
   expect not tab.overflows_horizontally(css("html"))
 }
+
+test "on a phone that's 320 wide, all of Gran's notebook is on its paper" {
+  tab = open_game()
+  tab.resize(320, 640)
+  tab.click("Gran")
+  expect not tab.overflows_horizontally(css("html, .notebook, .tufts"))
+  paper = tab.bounding_box(css(".notebook"))
+  parts = tab.bounding_boxes(css(`.advice, [role="tab"], .switch, .patch, .brushes button, .go`))
+  expect parts.all(part => paper.x <= part.x and part.x + part.width <= paper.x + paper.width)
+}
