@@ -24,10 +24,10 @@ const gran = {
   ],
 };
 
-// There are 29 sweeps here, with the longest names that a sweep can have.
+// There are 29 sweeps here, with the longest names that a sweep can have. The last note raises Lime.
 const besides = patches.slice(3).map(patch => `sA1 s${patch}`);
 const notebook = {
-  notes: besides.flatMap(fixed => [`${fixed} sB1`, `${fixed} sC1`]),
+  notes: besides.flatMap(fixed => [`${fixed} sB1`, `${fixed} sC1`]).concat("sD2 sD3 sE3"),
   sweeps: besides.map(fixed => ({ fixed, tool: "stroke_in" })),
 };
 
