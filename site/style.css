@@ -32,7 +32,8 @@ html, body { background: #180f33 }
 
 .page > main {
   display: grid;
-  grid-template-columns: minmax(0, 1fr) 390px;
+  /* The notebook widens for large type, as far as the picture can spare the room. */
+  grid-template-columns: minmax(0, 1fr) clamp(390px, 22rem, 39vw);
   gap: 18px;
   align-items: start;
 }
@@ -42,7 +43,9 @@ main { --patch-gestures: none }
 main.zoomed { --patch-gestures: pinch-zoom }
 
 .notebook {
+  container-type: inline-size;
   display: grid;
+  grid-template-columns: minmax(0, 1fr);
   gap: 12px;
   padding: 16px 18px 18px;
   border-radius: 22px;
@@ -56,7 +59,7 @@ main.zoomed { --patch-gestures: pinch-zoom }
 
 .advice { font-size: 0.92rem; line-height: 1.35 }
 
-.actions { display: flex; gap: 8px }
+.actions { display: flex; flex-wrap: wrap; gap: 8px }
 .actions > * { min-height: 46px }
 .actions .go { flex: 1 }
 

@@ -51,7 +51,7 @@ function faults(width) {
       if (node.nodeType != Node.TEXT_NODE || node.data.trim() == "") continue;
       const range = new Range();
       range.selectNode(node);
-      const holder = element.closest("button, .confirmed, .awards, .notebook").getBoundingClientRect();
+      const holder = element.closest(".swatch, button, .confirmed, .awards, .notebook").getBoundingClientRect();
       for (const line of range.getClientRects()) {
         if (!isInside(line, holder)) found.add(`${nameOf(element)} runs over its edge`);
         if (!element.closest(".scroller")) lines.push({ element, line });

@@ -4,7 +4,7 @@ li { display: grid; grid-template-columns: 132px minmax(0, 1fr); gap: 10px; alig
 li + li { padding-top: 8px; border-top: 1px solid #eadcbd }
 
 svg { display: block; width: 100% }
-h3 { display: flex; align-items: center; gap: 8px; font-size: 1rem }
+h3 { display: flex; flex-wrap: wrap; align-items: center; gap: 0 8px; font-size: 1rem }
 p { min-height: 1.3em; font-size: 0.8rem; line-height: 1.3 }
 .rule { color: #5d4f78 }
 
@@ -13,3 +13,7 @@ p { min-height: 1.3em; font-size: 0.8rem; line-height: 1.3 }
 
 .verdict { margin-left: auto; color: #c2203f }
 .verdict.right { color: #2c7a1f }
+
+@container (width < 20rem) {
+  li { grid-template-columns: 96px minmax(0, 1fr) }
+}

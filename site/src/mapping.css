@@ -1,10 +1,10 @@
-.tufts { gap: 0; margin: 0 }
+.tufts { flex-wrap: wrap; gap: 0; margin: 0 }
 .tufts :global([role="tab"]) { flex: 1; gap: 4px; justify-content: center; padding-inline: 2px; font-size: 0.88rem }
 
-.sheet { display: grid; gap: 10px }
+.sheet { display: grid; grid-template-columns: minmax(0, 1fr); gap: 10px }
 
 .heading { position: relative; display: flex; align-items: center; justify-content: space-between; gap: 8px; min-height: 24px }
-.switch { display: flex; align-items: center; gap: 6px; font-weight: 700 }
+.switch { flex: none; display: flex; align-items: center; gap: 6px; font-weight: 700 }
 
 svg { display: block; width: 100%; cursor: crosshair; touch-action: var(--patch-gestures); user-select: none }
 svg:focus:not(:focus-visible) { outline: none }
@@ -17,15 +17,15 @@ svg:focus:not(:focus-visible) { outline: none }
 .tally p { flex: 1; font-weight: 700 }
 .tally .small { flex: none; min-height: 0; height: 2.4em; border: 2px solid var(--ink); background: white }
 
-.brushes { display: grid; grid-template-columns: repeat(3, auto); gap: 6px }
-.brushes button { gap: 6px; padding-inline: 6px; border: 2px solid #e3cfa9; background: white }
+.brushes { display: flex; flex-wrap: wrap; gap: 6px }
+.brushes button { flex: auto; gap: 6px; padding-inline: 6px; border: 2px solid #e3cfa9; background: white }
 .brushes [aria-pressed="true"] { border-color: var(--ink); background: var(--gold); color: var(--ink) }
 
 .swatch {
   display: grid;
   place-items: center;
-  width: 24px;
-  height: 27px;
+  width: 1.5rem;
+  height: 1.6875rem;
   clip-path: polygon(50% 0, 100% 25%, 100% 75%, 50% 100%, 0 75%, 0 25%);
   background: #e9d8b6;
   font-size: 0.72rem;
@@ -55,4 +55,12 @@ svg:focus:not(:focus-visible) { outline: none }
 
 @media (max-height: 860px) {
   .sheet { gap: 6px }
+}
+
+/* On narrow paper the controls have smaller type, and the words that change take a third line. */
+@container (width < 20rem) {
+  .tufts :global([role="tab"]) { gap: 2px; padding-inline: 1px; font-size: 0.78rem }
+  .brushes button { gap: 3px; padding-inline: 3px; font-size: 0.82rem }
+  .taste select { font-size: 0.82rem }
+  .legend, .tally { min-height: 3.9em }
 }

@@ -317,7 +317,7 @@ test "at 1366 by 768, the arm, the map, the count and Check are in view together
 test "nothing moves as the count comes and changes, even with 1,000 notes" {
   set_time_limit(120s)
   tab = helpers.open_save(helpers.noted_save(helpers.filler_notes(each(0, 1000))))
-  (width, height) = each((1366, 768), (360, 1400))
+  (width, height) = each((1366, 768), (360, 1400), (320, 1400))
   tab.resize(width, height)
   tab.click("Doubts")
   controls = css("#arm, #map, .brushes, select, .sheet .go")
