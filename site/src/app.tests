@@ -609,6 +609,29 @@ test "a visitor who was started over is still there, with its paint, after a cal
   expect text_of(tab, "h2") == "Map Plondle's tufts" and patches_in(tab, "#map .ticklish") == "C2"
 }
 
+test "damage to one visitor doesn't hide a later one who was left partway" {
+  set_time_limit(120s)
+  finished = `{"wishes_granted":3,"best_stars":3}`
+  tab = open_save(`{"last_monster":8,"visits":[[6,` + finished + "],[7,{finished}]]}")
+  has_met_mogkin = each(true, false)
+  if has_met_mogkin { paint(tab, "C2") }
+  tab.click("Pip")
+  save = stored_save(tab)
+  (before, after) = save.cut_text(`"best_stars":3`)
+  _ = damage(tab, save, before + `"best_stars":7` + (after else panic("Plondle has no stars")))
+  expect tab.is_visible(some_lost)
+  tab.click("Visitor")
+  expect (text_of(tab, "h2"), patches_in(tab, "#map .ticklish"))
+    == if has_met_mogkin { ("Map Mogkin's tufts", "C2") } else { ("Map Plondle's tufts", "") }
+}
+
+test "Visitor leads to one who has only a note, from Pip or from a visitor who was damaged" {
+  visits = `"visits":[[6,{"best_stars":7}],[7,{"notebook":{"notes":["fC2"]}}]]}`
+  tab = open_save(each("\{", `{"last_monster":6,`) + visits)
+  tab.click("Visitor")
+  expect text_of(tab, "h2") == "Map Todble's tufts" and tab.count(css("#map .mark")) == 1
+}
+
 test "Next monster goes round to Pip after the very last, who keeps its stars" {
   set_time_limit(180s)
   tab = open_save(`{"last_monster":72057594037927936}`)
