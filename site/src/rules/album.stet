@@ -141,8 +141,13 @@ pub fn Album.waiting_visitor(self) -> Size {
   claim result >= family.size and (@best_stars(result) == 0 or @is_under_way(result))
   claim every number in family.size..result { @best_stars(number) > 0 }
 
-  // A stranger never takes the place of a visitor whom the player has left partway.
-  claim @is_under_way(result) or every number in family.size..result { not @is_under_way(number) }
+  // Whatever has become of the others, one who was left partway is passed over only for a later
+  // one.
+  claim every number: Size {
+    if number >= family.size and @is_under_way(number) {
+      @is_under_way(result) and result >= number
+    }
+  }
 
   var newest = family.size
   while @best_stars(newest) > 0 { newest += 1 }
