@@ -15,19 +15,20 @@ fn draw_portrait(canvas: HTMLCanvasElement, look: Look) {
 }
 
 pub view Roster() {
+  live waiting = save.album.waiting_visitor(game.number)
   live is_visitor_in = game.number >= family_profiles.size
-  live guest = if @is_visitor_in { game.number } else { save.album.waiting_visitor() }
+  live guest = if @is_visitor_in { game.number } else { @waiting }
   live guest_look = game.look_of(@guest)
 
   <nav aria-label="Monsters">
     for number, member in family_profiles key number {
-      <Portrait number={number} name={member.name} look={member.look}/>
+      <Portrait number={number} leads_to={number} name={member.name} look={member.look}/>
     }
-    <Portrait key={@guest} number={@guest} name="Visitor" look={@guest_look}/>
+    <Portrait key={@guest} number={@guest} leads_to={@waiting} name="Visitor" look={@guest_look}/>
   </nav>
 }
 
-view Portrait(number: Size, name: Str, look: Look) {
+view Portrait(number: Size, leads_to: Size, name: Str, look: Look) {
   stars = save.album.best_stars(number)
 
   <button
@@ -35,7 +36,7 @@ view Portrait(number: Size, name: Str, look: Look) {
     aria-label={name}
     aria-description={stars.with_noun("star", "stars")}
     aria-current={game.number == number}
-    on.click={if game.number != number { game.meet(number) }}
+    on.click={if game.number != leads_to { game.meet(leads_to) }}
   >
     <canvas width="96" height="96" on.mount={draw_portrait(element, look)}></canvas>
     <span class="caption">{name}</span>

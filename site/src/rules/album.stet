@@ -136,24 +136,32 @@ fn Album.is_under_way(self, visitor: Int) -> Bool {
   @saved(visitor).is_begun() and @saved(visitor).wishes_granted < wishes_each
 }
 
-// The latest visitor whom the player has left partway, or else the first who has no stars yet.
-pub fn Album.waiting_visitor(self) -> Size {
-  claim result >= family.size and (@best_stars(result) == 0 or @is_under_way(result))
-  claim every number in family.size..result { @best_stars(number) > 0 }
+// Where the Visitor button leads while this monster is in. That's the highest-numbered visitor who
+// was left partway, or else the visitor who's in, or else the first who has no stars yet.
+pub fn Album.waiting_visitor(self, current: Size) -> Size {
+  claim result >= family.size
 
-  // Whatever has become of the others, one who was left partway is passed over only for a later
-  // one.
+  // Whatever became of the others, one who was left partway is passed over only for a later one.
   claim every number: Size {
     if number >= family.size and @is_under_way(number) {
       @is_under_way(result) and result >= number
     }
   }
 
+  claim @is_under_way(result)
+    or if current >= family.size {
+      result == current
+    } else {
+      @best_stars(result) == 0 and every number in family.size..result { @best_stars(number) > 0 }
+    }
+
+  // A damaged save may have a number that's no monster's.
+  partway = @visits.keys().filter(
+    number => Size.of(number) is not none and number >= family.size and @is_under_way(number)
+  )
+  if partway.max() is some(highest) { return highest }
+  if current >= family.size { return current }
   var newest = family.size
   while @best_stars(newest) > 0 { newest += 1 }
-  for number in reverse family.size..=newest {
-    if @is_under_way(number) { return number }
-  }
-
   newest
 }
