@@ -1,5 +1,7 @@
 # Reviews
 
+Each tells of the commit that it names. Since then, bugs 2 to 4 of the first and 1 to 3 of the second have been fixed, and the notebook fits large type. The owner has chosen to leave the rest as it is, and README.md gives three of those as limits.
+
 ## 2027-01-09, of 49268e5
 
 I played the built page in Chromium, by mouse, keys and an emulated finger.
