@@ -45,14 +45,17 @@ task wake_on_presses {
   }
 }
 
-// While sound is forbidden, this never finishes.
 action wake() {
   restart if running
 
   if save.album.is_muted { return }
   if @audio is none and window.supports("AudioContext") { @audio = AudioContext() }
   context = @audio else return
-  if context.state != :running { await context.resume() }
+
+  // Until the first tap, click or key, a browser would never answer.
+  if context.state != :running and navigator.user_activation.has_been_active {
+    await context.resume()
+  }
 }
 
 // A context's clock stands still while it's stopped, so any notes that it kept would come out late.
