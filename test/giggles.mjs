@@ -29,7 +29,7 @@ function installProbe() {
       if (age <= 0) continue;
       waiting.delete(note);
       const voice = voices[pitches.get(tone.frequency)] ?? "fanfare";
-      if (isAudible(tone)) heard.push({ voice, time: performance.now() - 1000 * age });
+      if (isAudible(tone)) heard.push({ voice, time: performance.now() - 1000 * age, causesSoFar: causes.length });
     }
   }, 5);
 
@@ -63,10 +63,10 @@ function installProbe() {
     sounds() {
       const counts = {};
       const isFirst = ({ voice }) => (counts[voice] = (counts[voice] ?? 0) + 1) % (voice == "fanfare" ? 5 : 3) == 1;
-      return heard.filter(isFirst).map(({ voice, time }) => {
+      return heard.filter(isFirst).map(({ voice, time, causesSoFar }) => {
         const isCause = cause => cause.text.includes(voice == "fanfare" ? " stand" : voice);
-        const rises = causes.filter((cause, i) => isCause(cause) && !(i > 0 && isCause(causes[i - 1])));
-        const cause = rises.findLast(cause => cause.time < time + 50);
+        const cause = causes.slice(0, causesSoFar)
+          .findLast((cause, i) => isCause(cause) && !(i > 0 && isCause(causes[i - 1])));
         return { voice, delay: Math.round(time - cause?.time) };
       });
     },
@@ -93,19 +93,37 @@ async function drag(tab, pointer, path, ms) {
   await (pointer == "finger" ? touch(tab, "touchEnd") : mouse("mouseReleased", places.at(-1)));
 }
 
-// Each has a new browser, which forbids sound until it has been tapped or clicked.
-function listen(name, { pointer, save, expected }, steps) {
-  return withTab(async (tab, url) => {
+// Each try has a new browser, which forbids sound until it has been tapped or clicked.
+async function soundsOf(pointer, save, steps) {
+  let sounds;
+  await withTab(async (tab, url) => {
     await openGame(tab, url, { width: 390, height: 800, hasTouch: pointer == "finger", save });
+
+    // A browser's first context is slow to make, and so are the picture's frames.
+    await tab.run(() => {
+      window.requestAnimationFrame = () => {};
+      return new AudioContext().close();
+    });
     await tab.run(installProbe);
     await steps(tab);
     await sleep(1000);
-    const sounds = await tab.run(() => probe.sounds());
-    const voices = sounds.map(sound => sound.voice).join(" ");
-    if (voices != (expected ?? voices) || !sounds.every(sound => sound.delay <= 500)) {
-      fail(`${name}: expected ${expected ?? "sounds"} on time, and heard ${JSON.stringify(sounds)}`);
-    }
+    sounds = await tab.run(() => probe.sounds());
   });
+  return sounds;
+}
+
+// A busy machine can hold the page up for so long that it's right to stay silent, so a sound that's
+// missing gets more tries. One that's late, or one too many, fails at once.
+async function listen(name, { pointer, save, expected }, steps, tries = 4) {
+  const sounds = await soundsOf(pointer, save, steps);
+  const voices = sounds.map(sound => sound.voice);
+  const isOnTime = sounds.every(sound => sound.delay <= 500);
+  if (isOnTime && (!expected || voices.join(" ") == expected)) return;
+  if (isOnTime && voices.length < expected.split(" ").length && tries > 1) {
+    return listen(name, { pointer, save, expected }, steps, tries - 1);
+  }
+
+  fail(`${name}: expected ${expected ?? "sounds"} on time, and heard ${JSON.stringify(sounds)}`);
 }
 
 for (const [pointer, expected] of [["finger", "Cherry"], ["mouse", "Cherry Mango Mango Cherry Cherry"]]) {
@@ -116,7 +134,11 @@ for (const [pointer, expected] of [["finger", "Cherry"], ["mouse", "Cherry Mango
   });
 }
 
-await listen("a first tap", { pointer: "finger", expected: "Cherry" }, tab => drag(tab, "finger", "C2", 50));
+// The finger doesn't wait for the page before it lifts, or a busy machine would make it a long press.
+await listen("a first tap", { pointer: "finger", expected: "Cherry" }, async tab => {
+  const place = await tab.run(() => probe.placeOf("C2"));
+  await Promise.all([touch(tab, "touchStart", place), sleep(50).then(() => touch(tab, "touchEnd"))]);
+});
 
 // A missed wish gives Cherry's giggle. Then one that's granted gives Mango's, and the fanfare.
 const save = saveFor({ number: 0, maps: [["C2 D2 D3"], ["D2 E2 E3 F2"]] });

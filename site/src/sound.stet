@@ -10,7 +10,7 @@ const frequencies = [392.0, 440.0, 523.25, 587.33, 659.25]
 // A sound starts within half a second of its cause, or not at all. This leaves some for the device.
 const longest_wait = 400ms
 
-// A browser allows sound only after a click or a key press, so this isn't made before the first.
+// A browser allows sound only after a click or a key press, so this is made for the first note.
 var audio: AudioContext? = none
 
 // Every note goes through this, so that they can all be cut off together.
@@ -38,9 +38,11 @@ task fanfare {
 }
 
 // A finger giggles as it comes down, but may be allowed sound only as it lifts.
-task wake_on_presses {
+task wake_on_taps {
+  run while @audio is not none
+
   loop {
-    await Window.wait_for(["pointerdown", "pointerup", "click"])
+    await Window.wait_for(["pointerup", "click"])
     wake()
   }
 }
