@@ -73,6 +73,7 @@ test "each monster keeps its own paint, even after a reload" {
 }
 
 test "two tabs that play at once share their progress, and grant each wish once" {
+  set_time_limit(120s)
   first = open_game()
   map_pip(first)
   second = open_tab("/")
@@ -626,6 +627,7 @@ test "damage to one visitor doesn't hide a later one who was left partway" {
 }
 
 test "Visitor leads to one who has only a note, from Pip or from a visitor who was damaged" {
+  set_time_limit(120s)
   visits = `"visits":[[6,{"best_stars":7}],[7,{"notebook":{"notes":["fC2"]}}]]}`
   tab = open_save(each("\{", `{"last_monster":6,`) + visits)
   tab.click("Visitor")

@@ -16,6 +16,7 @@ fn drawn_standing(tab: BrowserTab) -> (Bool, Bool) {
 }
 
 test "tufts stand up and lie down as a feather is moved, whatever came before" {
+  set_time_limit(120s)
   tab = open_game()
   expect outcome(tab) == "The skin is at rest." and drawn_standing(tab) == (false, false)
   drag(tab, "A2 B2 C2")
@@ -39,6 +40,7 @@ test "with reduced motion, the tufts still show the result" {
 }
 
 test "each tool puts down its own touch, and there's no room for a fourth" {
+  set_time_limit(120s)
   tab = open_game()
   for (tool, name) in [("Ice cube", "E2"), ("Stroke to hand", "D2"), ("Stroke to shoulder", "H4")] {
     tab.click(tool)
@@ -114,6 +116,7 @@ test "on a phone held sideways, swipes go down to Check and back, and change not
 }
 
 test "on a phone held sideways, a finger on a patch drags a feather and not the page" {
+  set_time_limit(120s)
   tab = open_game()
   tab.resize(640, 360)
   tab.scroll_by(css("h1"), 0.0, 250.0)

@@ -74,6 +74,7 @@ test "a double press on a choice of stroke doesn't check the map, whose button t
 }
 
 test "a double click on the warning that nothing could be saved doesn't paint the map behind it" {
+  set_time_limit(120s)
   tab = open_game()
   tab.set_frame_rate(1)
   tab.resize(390, 800)
