@@ -2,7 +2,7 @@ import json
 import test_tabs { BrowserTab, css, open_blank_tab, open_tab, role, wait }
 import ./helpers {
   arm, center, drag, map_pip, on_arm, open_game, open_save, outcome, paint, patches_in, pip_save,
-  saved_sketch, speech, tap_each, text_of, tickle,
+  saved_sketch, saved_text, set_aside, speech, store_save, tap_each, text_of, tickle,
 }
 import ./rules/album { Album }
 import ./rules/monster { Monster, tuft_names }
@@ -122,13 +122,13 @@ test "another tab's saves take away an answer only when they change that monster
   expect first.screen() == answered
 
   repainted = pip_save(saved_sketch("A1", false), saved_sketch("A1", false))
-  first.store(:local, "ticklish-monster", repainted)
+  store_save(first, repainted)
   expect speech(first).starts_with("Why am I")
 }
 
 test "a save that can't be read gives a new game, and one that can't be written doesn't stop play" {
   tab = open_game()
-  tab.store(:local, "ticklish-monster", `{"last_monster":-3}`)
+  store_save(tab, `{"last_monster":-3}`)
   tab.reload()
   tab.set_storage_full(true)
   map_pip(tab)
@@ -137,8 +137,6 @@ test "a save that can't be read gives a new game, and one that can't be written 
 
 const some_lost = "Some of your saved game couldn't be read."
 const all_lost = "Your saved game couldn't be read."
-
-fn stored_save(tab: BrowserTab) -> Text { tab.stored(:local, "ticklish-monster") else "" }
 
 // Earns three stars with Pip, paints C2 for Nib, and turns the sound off.
 fn open_played_game() -> BrowserTab {
@@ -153,9 +151,9 @@ fn open_played_game() -> BrowserTab {
 
 // Changes a piece of the save, reloads, and gives the damaged text.
 fn damage(tab: BrowserTab, piece: Str, replacement: Str) -> Text {
-  expect stored_save(tab).contains(piece)
-  damaged = stored_save(tab).replace(piece, replacement)
-  tab.store(:local, "ticklish-monster", damaged)
+  expect saved_text(tab).contains(piece)
+  damaged = saved_text(tab).replace(piece, replacement)
+  store_save(tab, damaged)
   tab.reload()
   damaged
 }
@@ -176,7 +174,7 @@ test "a bad number in Nib's part of the save starts only Nib afresh, and the pag
   tab.reload()
   expect patches_in(tab, "#map .ticklish") == "A1" and stars_of(tab, "Pip") == "3 stars"
   expect not tab.is_visible(some_lost)
-  expect tab.stored(:local, "ticklish-monster.unread") == damaged
+  expect set_aside(tab) == damaged
 }
 
 test "damage to the last monster met, or to the sound setting, loses only that" {
@@ -198,7 +196,7 @@ test "text that can't be read at all starts a new game, and the page says so" {
   expect text_of(tab, "h2") == "Map Pip's tufts" and tab.is_visible(all_lost)
   paint(tab, "A1")
   expect not tab.is_visible(all_lost)
-  expect tab.stored(:local, "ticklish-monster.unread") == `{"visits":[[0,`
+  expect set_aside(tab) == `{"visits":[[0,`
 }
 
 test "the notice stays through moves that aren't saved, until it's dismissed" {
@@ -238,14 +236,14 @@ test "a move is saved even if it leaves just what a new game has" {
   tab.click("Sound")
   tab.reload()
   expect is_sound_on(tab) and not tab.is_visible(some_lost)
-  expect tab.stored(:local, "ticklish-monster.unread") == damaged
+  expect set_aside(tab) == damaged
 }
 
 test "a good save, no save and one that calls a wrong map confirmed get no notice" {
   tab = open_game()
   expect tab.count(css(".toast")) == 0
   for save in [`{"last_monster":2}`, pip_save(saved_sketch("A1", true), saved_sketch("", false))] {
-    tab.store(:local, "ticklish-monster", save)
+    store_save(tab, save)
     tab.reload()
     expect tab.count(css(".toast")) == 0
   }
@@ -256,18 +254,18 @@ test "damage that comes while the page is open is told of and costs no more, hea
   damaged = `{"visits":[[0,{"best_stars":2}],[2,{"best_stars":7}]]}`
   is_heard = each(true, false)
   tab = open_save(each(`{"visits":[[0,{"best_stars":1}]]}`, `{}`, "["))
-  tab.store(:local, "ticklish-monster", damaged, is_heard: is_heard)
+  store_save(tab, damaged, is_heard: is_heard)
   if not is_heard { paint(tab, "A1") }
   expect tab.is_visible(some_lost) and stars_of(tab, "Pip") == "2 stars"
   paint(tab, "B1")
   expect tab.count(css(".toast")) == 0 and stars_of(tab, "Pip") == "2 stars"
-  expect tab.stored(:local, "ticklish-monster.unread") == damaged
+  expect set_aside(tab) == damaged
 }
 
 test "a tab that missed damage to its own monster catches up, and drops the monster's answer" {
   tab = open_game()
   get_answer(tab, :wrong_map)
-  tab.store(:local, "ticklish-monster", `{"visits":[[0,null]]}`, is_heard: false)
+  store_save(tab, `{"visits":[[0,null]]}`, is_heard: false)
   tab.click("Check Cherry's map")
   expect patches_in(tab, "#map .ticklish") == "" and speech(tab).starts_with("Why am I")
   expect tab.is_visible(some_lost)
@@ -275,7 +273,7 @@ test "a tab that missed damage to its own monster catches up, and drops the mons
 
 test "an open tab keeps its game if the save turns into text that can't be read at all" {
   tab = open_save(`{"visits":[[0,{"best_stars":2}]]}`)
-  tab.store(:local, "ticklish-monster", "[")
+  store_save(tab, "[")
   expect tab.is_visible(all_lost)
   paint(tab, "A1")
   tab.reload()
@@ -321,7 +319,7 @@ test "a wrong map isn't believed because a save calls it confirmed, and nor are 
 test "a tab that missed a save catches up, and doesn't try its touches on a wish that it never showed" {
   (cherry, mango) = (saved_sketch("C2 D2 D3", true), saved_sketch("D2 E2 E3 F2", true))
   tab = open_save(pip_save(cherry, mango))
-  tab.store(:local, "ticklish-monster", pip_save(cherry, mango, wishes_granted: 1), is_heard: false)
+  store_save(tab, pip_save(cherry, mango, wishes_granted: 1), is_heard: false)
   tickle(tab, "F2")
   expect speech(tab) == "Can you raise all my tufts at once?"
   expect outcome(tab) == "Ready to tickle with a feather on F2."
@@ -332,7 +330,7 @@ test "a tab that missed a save catches up, and doesn't try its touches on a wish
 test "a tab that missed a save doesn't check a map that it never showed" {
   mango = saved_sketch("D2 E2 E3 F2", true)
   tab = open_save(pip_save(saved_sketch("C2 D2 D3", false), mango))
-  tab.store(:local, "ticklish-monster", pip_save(saved_sketch("C2", false), mango), is_heard: false)
+  store_save(tab, pip_save(saved_sketch("C2", false), mango), is_heard: false)
   tab.click("Check Cherry's map")
   expect patches_in(tab, "#map .ticklish") == "C2" and speech(tab).starts_with("Why am I")
   paint(tab, "D2 D3")
@@ -346,7 +344,7 @@ test "a tab that missed a save doesn't start over on paint that it never showed"
     pip_save(saved_sketch("C2 D2 D3", true), saved_sketch("D2 E2 E3 F2", true), wishes_granted: 2)
   repainted = pip_save(saved_sketch("C2 D2", false), saved_sketch("F2", false))
   tab = open_save(finished)
-  tab.store(:local, "ticklish-monster", repainted, is_heard: false)
+  store_save(tab, repainted, is_heard: false)
   tab.click("Start over")
   expect patches_in(tab, "#map .ticklish") == "C2 D2"
 }
@@ -437,13 +435,13 @@ const tour: List<(Text, Text, Text)> = [
 ]
 
 fn progress(tab: BrowserTab) -> List<Text> {
-  [text_of(tab, "h2, #threshold, .speech, #outcome"), stored_save(tab)]
+  [text_of(tab, "h2, #threshold, .speech, #outcome"), saved_text(tab)]
 }
 
 fn open_tour(browser: Str, width: Int, height: Int) -> BrowserTab {
   tab = open_blank_tab(browser: browser)
   save = pip_save(saved_sketch("", false), saved_sketch("D2", false))
-  tab.store(:local, "ticklish-monster", save)
+  store_save(tab, save)
   tab.set_frame_rate(1)
   tab.resize(width, height)
   tab.visit("/")
@@ -617,7 +615,7 @@ test "damage to one visitor doesn't hide a later one who was left partway" {
   has_met_mogkin = each(true, false)
   if has_met_mogkin { paint(tab, "C2") }
   tab.click("Pip")
-  save = stored_save(tab)
+  save = saved_text(tab)
   (before, after) = save.cut_text(`"best_stars":3`)
   _ = damage(tab, save, before + `"best_stars":7` + (after else panic("Plondle has no stars")))
   expect tab.is_visible(some_lost)
@@ -642,5 +640,5 @@ test "Next monster goes round to Pip after the very last, who keeps its stars" {
   expect text_of(tab, "h2") == "Boplet is tickled pink!"
   tab.click("Next monster")
   expect text_of(tab, "h2") == "Map Pip's tufts"
-  expect json.decode<Album>(stored_save(tab)).best_stars(72_057_594_037_927_936) == 3
+  expect json.decode<Album>(saved_text(tab)).best_stars(72_057_594_037_927_936) == 3
 }

@@ -1,6 +1,7 @@
 import test_tabs { BrowserTab, css, wait }
 import ./helpers {
-  arm, center, color_at, drag, on_arm, open_game, open_mapped, outcome, paint, tap_each, text_of,
+  arm, center, color_at, drag, on_arm, open_game, open_mapped, outcome, paint, store_save,
+  stored_save, tap_each, text_of,
 }
 import ./rules/visitors
 import ./scene/layout { Point }
@@ -125,11 +126,11 @@ test "a lit gauge differs by more than color, and a press on one changes nothing
   unlit = tab.bounding_box(cherry)
   drag(tab, "A1 C2")
   expect gauges(tab) == "2 of 2*, needs 2" and tab.bounding_box(cherry).width > 1.2 * unlit.width
-  saved = tab.stored(:local, "ticklish-monster")
+  saved = stored_save(tab)
   point = on_arm(tab, layout.gauge_top(0, 2) + Point { y: 10.0 })
   picture = tab.bounding_box(css(arm))
   helpers.touch_at(tab, [Point { x: picture.x, y: picture.y } + point])
-  expect gauges(tab) == "2 of 2*, needs 2" and tab.stored(:local, "ticklish-monster") == saved
+  expect gauges(tab) == "2 of 2*, needs 2" and stored_save(tab) == saved
 }
 
 test "the sums go when another tab starts over" {
@@ -188,7 +189,7 @@ test "each of Gran's gauges is under its name, and covers no patch, speech or ot
 
   // An objection with three strokes is the longest speech.
   noted = `{"last_monster":5,"visits":[[5,{"notebook":{"notes":["sB2 sC3 sH4"]}}]]}`
-  tab.store(:local, "ticklish-monster", noted)
+  store_save(tab, noted)
   tab.click("Show me")
   wait(1s)
   expect helpers.speech(tab).ends_with("a stroke to the shoulder on H4. But it stands up!")

@@ -2,6 +2,7 @@
 import json
 import test_tabs { BrowserTab, TestColor, css, open_blank_tab }
 import ./rules/album { Album }
+import ./rules/right_moves { confirm_maps, grant_wishes }
 import ./rules/skin
 import ./rules/visitors
 import ./scene/layout { Point }
@@ -16,9 +17,26 @@ pub fn open_game() -> BrowserTab {
   tab
 }
 
+// This is spelled apart from save.stet's, so that the tests would notice a change to that.
+const storage_key = "ticklish-monster"
+
+pub fn stored_save(tab: BrowserTab) -> Text? { tab.stored(:local, storage_key) }
+
+pub fn saved_text(tab: BrowserTab) -> Text { stored_save(tab) else "" }
+
+// Saves as another tab would. A tab that's asleep doesn't hear of that.
+pub fn store_save(tab: BrowserTab, save: Str, is_heard: Bool = true) {
+  tab.store(:local, storage_key, save, is_heard: is_heard)
+}
+
+// The text of a damaged save, once a move has taken its place.
+pub fn set_aside(tab: BrowserTab, ending: Str = ".unread") -> Text? {
+  tab.stored(:local, storage_key + ending)
+}
+
 pub fn open_save(save: Str) -> BrowserTab {
   tab = open_game()
-  tab.store(:local, "ticklish-monster", save)
+  store_save(tab, save)
   tab.reload()
   tab
 }
@@ -29,13 +47,8 @@ pub fn open_mapped(number: Size, maps_done: Int, wishes_done: Int = 0) -> Browse
   var saved = Album()
   saved.last_monster = number
   saved.play(number, guest, progress => {
-    for place, tuft in guest.tufts[..maps_done] {
-      for patch in skin.patches { progress.paint(place, patch, tuft.field.zones[patch]) }
-      progress.mark_taste(place, tuft.field.taste)
-      expect progress.check_map(guest, place) is none
-    }
-
-    for wish in guest.wishes[..wishes_done] { expect progress.try_wish(guest, wish.example) }
+    confirm_maps(edit progress, guest, maps_done)
+    grant_wishes(edit progress, guest, wishes_done)
   })
 
   tab = open_save(json.encode(saved))

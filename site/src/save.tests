@@ -2,15 +2,15 @@
 import json
 import test_tabs { BrowserTab, css }
 import ./helpers {
-  drag, filler_notes, noted_save, open_game, open_save, outcome, paint, patches_in, speech, tally,
-  tap_each, text_of,
+  drag, filler_notes, noted_save, open_game, open_save, outcome, paint, patches_in, saved_text,
+  speech, store_save, stored_save, tally, tap_each, text_of,
 }
 import ./rules/visitors
 
 with test_tabs
 
 fn saved_notes(tab: BrowserTab, number: Int) -> List<Text> {
-  saved = json.decode<Album>(tab.stored(:local, save_key) else "\{}")
+  saved = json.decode<Album>(stored_save(tab) else "\{}")
   saved.visit(number, visitors.monster_numbered(number)).notebook.notes.map(note => "{note}")
 }
 
@@ -37,7 +37,7 @@ test "touches that were there when another tab started over aren't noted until t
   tab = open_game()
   helpers.map_pip(tab)
   tap_each(tab, "A1 B1 C1")
-  tab.store(:local, save_key, noted_save([]))
+  store_save(tab, noted_save([]))
   tap_each(tab, "D2")
   expect saved_notes(tab, 0) == []
   drag(tab, "C1 D1")
@@ -103,13 +103,8 @@ test "two tabs on Bramble each keep their own feather, and count each other's tr
 test "a tab that missed another's trials keeps them, and its Check isn't put off" {
   tab = open_game()
   paint(tab, "C2 D2")
-  saved = tab.stored(:local, save_key) else ""
-  tab.store(
-    :local,
-    save_key,
-    saved.replace(`"notebook":{}`, `"notebook":{"notes":["iH4"]}`),
-    is_heard: false,
-  )
+  saved = saved_text(tab)
+  store_save(tab, saved.replace(`"notebook":{}`, `"notebook":{"notes":["iH4"]}`), is_heard: false)
   tab.click("Check Cherry's map")
   expect speech(tab).starts_with("Ooh!") and saved_notes(tab, 0) == ["iH4", "fD3"]
 }
@@ -120,7 +115,7 @@ test "a tab that missed the last map's check notes nothing" {
     helpers.saved_sketch("C2 D2 D3", true),
     helpers.saved_sketch("D2 E2 E3 F2", true),
   )
-  tab.store(:local, save_key, mapped, is_heard: false)
+  store_save(tab, mapped, is_heard: false)
   tap_each(tab, "F2")
   expect outcome(tab) == "Ready to tickle with a feather on F2." and saved_notes(tab, 0) == []
 }
@@ -147,8 +142,8 @@ test "damaged notes cost only that monster's notes and sweeps, and the page says
   tab.click("Bramble")
   helpers.sweep_bramble(tab)
   paint(tab, "C2")
-  saved = tab.stored(:local, save_key) else ""
-  tab.store(:local, save_key, saved.replace(`"fE2"`, each(`"fE2 fA1 fB1 fC1"`, `"fE2 iE2"`)))
+  saved = saved_text(tab)
+  store_save(tab, saved.replace(`"fE2"`, each(`"fE2 fA1 fB1 fC1"`, `"fE2 iE2"`)))
   tab.reload()
   expect tab.is_visible("Some of your saved game couldn't be read.")
   expect patches_in(tab, "#map .ticklish") == "C2" and tab.count(css("#map .mark, .sweeps li")) == 0

@@ -1,7 +1,7 @@
 // Pip's Cherry is ticklish at C2, D2 and D3, and Mango at D2, E2, E3 and F2.
 import test_tabs { BrowserTab, css, wait }
 import ./helpers {
-  arm, center, color_at, drag, on_arm, open_game, outcome, speech, tap_each, text_of,
+  arm, center, color_at, drag, on_arm, open_game, outcome, speech, stored_save, tap_each, text_of,
 }
 
 with test_tabs
@@ -112,7 +112,7 @@ test "on a phone held sideways, swipes go down to Check and back, and change not
   tab.resize(width, height)
   swipe_to(tab, "Check Cherry's map", F64(height), Point { x: 40.0, y: 260.0 }, -200.0)
   swipe_to(tab, css("h1"), F64(height), Point { x: 40.0, y: 60.0 }, 200.0)
-  expect outcome(tab) == "The skin is at rest." and tab.stored(:local, "ticklish-monster") is none
+  expect outcome(tab) == "The skin is at rest." and stored_save(tab) is none
 }
 
 test "on a phone held sideways, a finger on a patch drags a feather and not the page" {

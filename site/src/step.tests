@@ -1,6 +1,8 @@
 // The second half of a double press. app.tests plays whole visits by double clicks and taps.
 import test_tabs { BrowserTab, css, wait }
-import ./helpers { map, open_game, open_mapped, paint, patches_in, speech, text_of, touch_at }
+import ./helpers {
+  map, open_game, open_mapped, paint, patches_in, speech, stored_save, text_of, touch_at,
+}
 import ./scene/layout { Point }
 
 with test_tabs
@@ -18,7 +20,7 @@ test "a double press on Got it closes the help, and doesn't paint the map behind
   tab.resize(width, height)
   paint(tab, "C2 D2 D3")
   tab.click("Calming")
-  saved = tab.stored(:local, "ticklish-monster")
+  saved = stored_save(tab)
   tab.click("How to play")
   tab.hover("Got it")
   if by_finger {
@@ -32,7 +34,7 @@ test "a double press on Got it closes the help, and doesn't paint the map behind
     tab.double_click("Got it")
   }
 
-  expect patches_in(tab, "#map .calming") == "" and tab.stored(:local, "ticklish-monster") == saved
+  expect patches_in(tab, "#map .calming") == "" and stored_save(tab) == saved
   expect not tab.is_visible("How fur works") and tab.is_focused("How to play")
   wait(1s)
   tab.click("Check Cherry's map")

@@ -2,6 +2,7 @@ import json { Tree }
 import ./bench { Sweep }
 import ./nerve { Field }
 import ./notebook { Notebook }
+import ./right_moves { confirm_maps, grant_wishes }
 import ./skin
 import ./trial { Trial, written }
 
@@ -100,13 +101,8 @@ test "two monsters' progress follows a plain model, through a save after every m
 fn finish(edit album: Album, number: Int) {
   guest = visitors.monster_numbered(number)
   album.play(number, guest, visit => {
-    for place, tuft in guest.tufts {
-      for patch in skin.patches { visit.paint(place, patch, tuft.field.zones[patch]) }
-      visit.mark_taste(place, tuft.field.taste)
-      expect visit.check_map(guest, place) is none
-    }
-
-    for wish in guest.wishes { expect visit.try_wish(guest, wish.example) }
+    confirm_maps(edit visit, guest, guest.tufts.size)
+    grant_wishes(edit visit, guest, guest.wishes.size)
   })
 }
 
@@ -154,8 +150,8 @@ fn played() -> Album {
   for number in [0, 6] { finish(edit album, number) }
   album.play(6, visitors.monster_numbered(6), visit => visit.start_over())
   album.play(1, family[1], visit => {
-    for patch in skin.patches { visit.paint(0, patch, family[1].tufts[0].field.zones[patch]) }
-    expect visit.check_map(family[1], 0) is none and visit.check_map(family[1], 1) is not none
+    confirm_maps(edit visit, family[1], 1)
+    expect visit.check_map(family[1], 1) is not none
   })
 
   for number in [1, 2] {

@@ -1,5 +1,5 @@
 import ./family { family }
-import ./skin
+import ./right_moves { confirm_maps }
 import ./trial { written }
 
 // Cherry is ticklish at C2, C3 and D3. Mango is ticklish at D3, and Lime is calmed at G2.
@@ -7,11 +7,7 @@ const nib = family[2]
 
 fn nib_with(maps_done: Int) -> Visit {
   var visit = Visit()
-  for place, tuft in nib.tufts[..maps_done] {
-    for patch in skin.patches { visit.paint(place, patch, tuft.field.zones[patch]) }
-    expect visit.check_map(nib, place) is none
-  }
-
+  confirm_maps(edit visit, nib, maps_done)
   visit
 }
 

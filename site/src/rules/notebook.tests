@@ -47,6 +47,13 @@ test "notes that play couldn't have made can't be read" {
   expect json.try_decode<Notebook>(`{"notes":` + notes + "}") is none
 }
 
+test "sweeps that play couldn't have made can't be read" {
+  sweep = `{"fixed":"fA1 fB1","tool":"ice"}`
+  expect json.try_decode<Notebook>(`{"sweeps":[` + sweep + "]}") is not none
+  sweeps = each("{sweep},{sweep}", sweep.replace("fA1", "fA1 fC1"), sweep.replace("A1", "B1"))
+  expect json.try_decode<Notebook>(`{"sweeps":[` + sweeps + "]}") is none
+}
+
 fn swept_names(notebook: Notebook, sweep: Sweep) -> Text {
   notebook.swept(sweep).map(((patch, _)) => skin.name_of(patch)).join(" ")
 }
@@ -72,13 +79,6 @@ test "a sweep is listed once, while it has two marks, however it came by them" {
   expect json.decode<Notebook>(json.encode(notebook)) == notebook
   for trial in fillers(999) { notebook.note(trial) }
   expect notebook.listed_sweeps() == []
-}
-
-test "nor can sweeps that play couldn't have made be read" {
-  sweep = `{"fixed":"fA1 fB1","tool":"ice"}`
-  expect json.try_decode<Notebook>(`{"sweeps":[` + sweep + "]}") is not none
-  sweeps = each("{sweep},{sweep}", sweep.replace("fA1", "fA1 fC1"), sweep.replace("A1", "B1"))
-  expect json.try_decode<Notebook>(`{"sweeps":[` + sweeps + "]}") is none
 }
 
 // Few patches are used, so that the sweeps often meet.
