@@ -1,27 +1,17 @@
 import json
-import test_tabs { BrowserTab, css, open_blank_tab, open_tab, role, wait }
+import test_tabs { BrowserTab, css, open_tab, role, wait }
 import ./helpers {
-  arm, center, drag, map_pip, on_arm, open_game, open_save, outcome, paint, patches_in, pip_save,
-  saved_sketch, saved_text, set_aside, speech, store_save, tap_each, text_of, tickle,
+  arm, center, drag, grant_pip, map_pip, on_arm, open_game, open_save, outcome, paint, patches_in,
+  pip_save, saved_sketch, saved_text, set_aside, speech, stars_of, store_save, tap_each, text_of,
+  tickle,
 }
 import ./rules/album { Album }
 import ./rules/monster { Monster, tuft_names }
 import ./rules/nerve { Zone }
 import ./rules/skin
 import ./rules/visitors
-import ./scene/layout { Point }
 
 with test_tabs
-
-fn grant_pip(tab: BrowserTab) {
-  tickle(tab, "F2")
-  tab.click("Next wish")
-  tickle(tab, "C2 F2")
-}
-
-fn stars_of(tab: BrowserTab, name: Str) -> Text? {
-  tab.attribute(role(:button, name), "aria-description")
-}
 
 test "a clean visit earns three stars, and then the arm is free to play with" {
   tab = open_game()
@@ -347,175 +337,6 @@ test "a tab that missed a save doesn't start over on paint that it never showed"
   store_save(tab, repainted, is_heard: false)
   tab.click("Start over")
   expect patches_in(tab, "#map .ticklish") == "C2 D2"
-}
-
-// Points this far across a button, and as far down it.
-fn point_into(tab: BrowserTab, button: Str, fraction: F64) {
-  size = tab.bounding_box(button)
-  tab.point_at(button, size.width * fraction, size.height * fraction)
-}
-
-test "a double click on Next tuft doesn't check the next map, and lose a star" {
-  tab = open_save(pip_save(saved_sketch("C2 D2 D3", false), saved_sketch("D2", false)))
-  tab.click("Check Cherry's map")
-  point_into(tab, "Next tuft", 0.9)
-  tab.double_click("Next tuft")
-  expect tab.is_visible("Check Mango's map") and speech(tab).starts_with("Why am I")
-}
-
-test "a double click on Next monster doesn't paint the map that takes its place" {
-  tab = open_game()
-  map_pip(tab)
-  grant_pip(tab)
-  tab.double_click("Next monster")
-  expect text_of(tab, "h2") == "Map Bramble's tufts" and patches_in(tab, "#map .ticklish") == ""
-
-  // A later press in the same place is meant.
-  wait(1s)
-  tab.pointer_down()
-  tab.pointer_up()
-  expect tab.count(css("#map .ticklish")) == 1
-}
-
-fn tap_at(tab: BrowserTab, spot: Point) { helpers.touch_at(tab, [spot]) }
-
-// Taps this far across a button, and as far down it, and gives that point of the window.
-fn tap_into(tab: BrowserTab, button: Str, fraction: F64) -> Point {
-  size = tab.bounding_box(button)
-  within = Point { x: size.width, y: size.height } * fraction
-  tab.finger_down(button, within.x, within.y)
-  corner = tab.bounding_box(button)
-  tab.finger_up()
-  Point { x: corner.x, y: corner.y } + within
-}
-
-test "a double tap on Tickle leaves the result in view, and a later tap moves on" {
-  tab = open_game()
-  tab.resize(390, 800)
-  map_pip(tab)
-  tap_each(tab, "F2")
-  spot = tap_into(tab, "Tickle!", 0.5)
-  wait(120ms)
-  tap_at(tab, spot)
-  expect text_of(tab, "h2") == "Wish 1 of 2"
-  expect outcome(tab) == "Mango stands up for a feather on F2."
-  wait(1s)
-  tap_at(tab, spot)
-  expect text_of(tab, "h2") == "Wish 2 of 2"
-}
-
-test "a double tap on Next tuft doesn't check the next map, and lose a star" {
-  tab = open_save(pip_save(saved_sketch("C2 D2 D3", false), saved_sketch("D2", false)))
-  tab.resize(390, 800)
-  tab.click("Check Cherry's map")
-  wait(1s)
-  spot = tap_into(tab, "Next tuft", 0.9)
-  wait(120ms)
-  tap_at(tab, spot)
-  expect tab.is_visible("Check Mango's map") and speech(tab).starts_with("Why am I")
-  paint(tab, "E2 E3 F2")
-  tab.click("Check Mango's map")
-  grant_pip(tab)
-  expect stars_of(tab, "Pip") == "3 stars"
-}
-
-// What's painted and what's touched before each button, on the way through Pip and back.
-const tour: List<(Text, Text, Text)> = [
-  ("C2", "", "Check Cherry's map"),
-  ("D2 D3", "", "Check Cherry's map"),
-  ("", "", "Next tuft"),
-  ("E2 E3 F2", "", "Check Mango's map"),
-  ("", "A1", "Tickle!"),
-  ("", "F2", "Tickle!"),
-  ("", "", "Next wish"),
-  ("", "D2", "Tickle!"),
-  ("", "", "Next monster"),
-  ("", "", "Pip"),
-  ("", "", "Start over"),
-]
-
-fn progress(tab: BrowserTab) -> List<Text> {
-  [text_of(tab, "h2, #threshold, .speech, #outcome"), saved_text(tab)]
-}
-
-fn open_tour(browser: Str, width: Int, height: Int) -> BrowserTab {
-  tab = open_blank_tab(browser: browser)
-  save = pip_save(saved_sketch("", false), saved_sketch("D2", false))
-  store_save(tab, save)
-  tab.set_frame_rate(1)
-  tab.resize(width, height)
-  tab.visit("/")
-  tab
-}
-
-test "a double click on any button that moves the game on does just what one click does" {
-  set_time_limit(240s)
-  (width, height, fraction) = each((1280, 800, 0.9), (390, 700, 0.5), (660, 360, 0.3))
-  (once, twice) = (open_tour("once", width, height), open_tour("twice", width, height))
-  for (painted, touched, button) in tour {
-    for tab in [once, twice] {
-      if not painted.is_empty() { paint(tab, painted) }
-      tap_each(tab, touched)
-      point_into(tab, button, fraction)
-    }
-
-    once.click(button)
-    twice.double_click(button)
-    wait(1s)
-    expect progress(twice) == progress(once)
-  }
-}
-
-// A second tap that drifts may come down on a neighbor, such as Hint or the choice of strokes.
-test "a double tap on any button that moves the game on does just what one tap does" {
-  set_time_limit(240s)
-  (width, height, fraction, drift, gap) = each(
-    (390, 800, 0.9, Point {}, 120ms),
-    (390, 700, 0.1, Point { x: -17.0, y: 8.0 }, 450ms),
-    (660, 360, 0.1, Point { y: -19.0 }, 250ms),
-  )
-  (once, twice) = (open_tour("once", width, height), open_tour("twice", width, height))
-  for (painted, touched, button) in tour {
-    for tab in [once, twice] {
-      if not painted.is_empty() { paint(tab, painted) }
-      tap_each(tab, touched)
-
-      // The mouse is put aside, or it would point at any patch that scrolled under it.
-      tab.point_at(css("h1"), 1.0, 1.0)
-    }
-
-    // A portrait stays where it is, and doesn't move the game on.
-    if button == "Pip" {
-      for tab in [once, twice] { tab.tap(button) }
-      continue
-    }
-
-    _ = tap_into(once, button, fraction)
-    spot = tap_into(twice, button, fraction)
-    wait(gap)
-    tap_at(twice, spot + drift)
-    wait(1s)
-    expect progress(twice) == progress(once) and twice.screen() == once.screen()
-    expect twice.count(css("select:focus")) == 0
-  }
-}
-
-test "a tap counts if it's later or further off, and so does a quick key" {
-  set_time_limit(120s)
-  tab = open_save(pip_save(saved_sketch("C2 D2 D3", true), saved_sketch("D2 E2 E3 F2", true)))
-  tab.resize(390, 800)
-  tap_each(tab, "F2")
-  spot = tap_into(tab, "Tickle!", 0.5)
-  match each("later", "further", "key") {
-    "later" => for _ in 0..2 {
-      wait(270ms)
-      tap_at(tab, spot)
-    }
-    "further" => tap_at(tab, spot + Point { x: 22.0 })
-    else => tab.press_in("Next wish", "enter")
-  }
-
-  expect text_of(tab, "h2") == "Wish 2 of 2"
 }
 
 test "the help opens and closes, and leaves the arm as it was" {

@@ -1,6 +1,6 @@
 // Steps that the page tests share.
 import json
-import test_tabs { BrowserTab, TestColor, css, open_blank_tab }
+import test_tabs { BrowserTab, TestColor, css, open_blank_tab, role }
 import ./rules/album { Album }
 import ./rules/right_moves { confirm_maps, grant_wishes }
 import ./rules/skin
@@ -183,4 +183,14 @@ pub fn noted_save(notes: [Text]) -> Text {
 pub fn sweep_bramble(tab: BrowserTab) {
   drag(tab, "E2 D2 C2")
   drag(tab, "D2 E2 F2")
+}
+
+pub fn grant_pip(tab: BrowserTab) {
+  tickle(tab, "F2")
+  tab.click("Next wish")
+  tickle(tab, "C2 F2")
+}
+
+pub fn stars_of(tab: BrowserTab, name: Str) -> Text? {
+  tab.attribute(role(:button, name), "aria-description")
 }

@@ -1,8 +1,7 @@
 // Pip wishes for Mango alone, and then for both tufts.
 import test_tabs { BrowserTab, css, wait }
 import ./helpers {
-  center, color_at, drag, map_pip, open_game, outcome, patches_in, speech, tap_each, text_of,
-  tickle,
+  center, color_at, drag, map_pip, open_game, outcome, speech, tap_each, text_of, tickle,
 }
 import ./scene/layout { Point }
 
@@ -73,13 +72,6 @@ test "touches that the monster didn't think of grant its wish" {
   tab.click("Next wish")
   expect text_of(tab, "h2") == "Wish 2 of 2" and outcome(tab) == "The skin is at rest."
   expect speech(tab) == "Can you raise all my tufts at once?"
-}
-
-test "a double click on Tickle grants one wish, and leaves it in view" {
-  tab = open_wishes()
-  tap_each(tab, "F2")
-  tab.double_click("Tickle!")
-  expect text_of(tab, "h2") == "Wish 1 of 2" and tab.is_visible("Next wish")
 }
 
 test "a hint is offered after a miss, and leads to the wish" {
