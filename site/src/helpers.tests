@@ -194,3 +194,8 @@ pub fn grant_pip(tab: BrowserTab) {
 pub fn stars_of(tab: BrowserTab, name: Str) -> Text? {
   tab.attribute(role(:button, name), "aria-description")
 }
+
+pub fn saved_notes(tab: BrowserTab, number: Int) -> List<Text> {
+  saved = json.decode<Album>(stored_save(tab) else "\{}")
+  saved.visit(number, visitors.monster_numbered(number)).notebook.notes.map(note => "{note}")
+}

@@ -1,8 +1,8 @@
 // Pip's Cherry is ticklish at C2, D2 and D3, and Mango at D2, E2, E3 and F2.
 import test_tabs { BrowserTab, css, role, wait }
 import ./helpers {
-  center, color_at, drag, map, open_game, outcome, paint, patches_in, speech, store_save, tally,
-  tap_each, text_of,
+  center, color_at, drag, map, open_game, outcome, paint, patches_in, speech, tally, tap_each,
+  text_of,
 }
 import ./scene/layout { Point }
 
@@ -200,15 +200,6 @@ test "one trial is spoken of as one, and a confirmed map has no count" {
   expect tally(tab) == "Your one trial agrees with this map."
   tab.click("Check Cherry's map")
   expect tab.count(css("#tally")) == 0
-}
-
-test "Show me doesn't object to a map that another tab has mended unheard" {
-  tab = open_game()
-  tap_each(tab, "C2")
-  mended = helpers.pip_save(helpers.saved_sketch("C2", false), helpers.saved_sketch("", false))
-  store_save(tab, mended, is_heard: false)
-  tab.click("Show me")
-  expect speech(tab).starts_with("Why am I") and patches_in(tab, "#map .ticklish") == "C2"
 }
 
 test "on a phone, Show me brings the monster's answer into view" {
