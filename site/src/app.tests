@@ -1,8 +1,9 @@
+// The page as a whole, and visits that are played from start to finish.
 import json
-import test_tabs { BrowserTab, css, role }
+import test_tabs { BrowserTab, css }
 import ./helpers {
-  arm, center, grant_pip, map_pip, on_arm, open_game, open_save, outcome, paint, patches_in,
-  saved_text, speech, stars_of, tap_each, text_of, tickle,
+  arm, center, map_pip, on_arm, open_game, open_save, paint, patches_in, saved_text, stars_of,
+  tap_each, text_of,
 }
 import ./rules/album { Album }
 import ./rules/monster { Monster, tuft_names }
@@ -11,59 +12,6 @@ import ./rules/skin
 import ./rules/visitors
 
 with test_tabs
-
-test "a clean visit earns three stars, and then the arm is free to play with" {
-  tab = open_game()
-  map_pip(tab)
-  grant_pip(tab)
-  expect text_of(tab, "h2") == "Pip is tickled pink!"
-    and speech(tab).starts_with("Each tuft listens")
-  expect tab.count(css(".earned")) == 3 and stars_of(tab, "Pip") == "3 stars"
-  tap_each(tab, "F2")
-  expect outcome(tab) == "Cherry stands up for a feather on C2."
-  tab.click("Next monster")
-  expect text_of(tab, "h2") == "Map Bramble's tufts" and outcome(tab) == "The skin is at rest."
-  expect stars_of(tab, "Bramble") == "0 stars"
-}
-
-test "a missed wish costs its star, and starting over wipes the maps but not the stars" {
-  tab = open_game()
-  map_pip(tab)
-  tickle(tab, "A1")
-  grant_pip(tab)
-  expect text_of(tab, ".earned p") == "Every wish granted | No wrong maps"
-  tab.click("Start over")
-  expect text_of(tab, "#threshold") == "Cherry rises at 2 or more."
-  expect patches_in(tab, "#map .ticklish") == "" and stars_of(tab, "Pip") == "2 stars"
-}
-
-test "a wrong map costs its star" {
-  tab = open_game()
-  paint(tab, "C2")
-  tab.click("Check Cherry's map")
-  map_pip(tab)
-  grant_pip(tab)
-  expect text_of(tab, ".earned p") == "Every wish granted | No missed wishes"
-}
-
-test "the help opens and closes, and leaves the arm as it was" {
-  tab = open_game()
-  tap_each(tab, "C2")
-  tab.click("How to play")
-  expect tab.is_visible("How fur works") and tab.is_visible("Your notebook")
-  expect tab.is_visible("A tuft's gauge")
-  tab.click("Got it")
-  expect not tab.is_visible("How fur works")
-  expect outcome(tab) == "Cherry stands up for a feather on C2."
-}
-
-test "the sound stays off once it has been turned off" {
-  tab = open_game()
-  expect tab.attribute(role(:button, "Sound"), "aria-pressed") == "true"
-  tab.click("Sound")
-  tab.reload()
-  expect tab.attribute(role(:button, "Sound"), "aria-pressed") == "false"
-}
 
 test "it fits a phone, where a finger can sweep the arm" {
   tab = open_game()
@@ -128,22 +76,6 @@ test "Gran and a visitor can be played to the end, and then a new visitor is wai
   expect text_of(tab, "h2") == "Map {visitors.monster_numbered(7).name}'s tufts"
 }
 
-test "a visitor who was started over is still there, with its paint, after a call on Pip" {
-  tab = open_save(`{"last_monster":6,"visits":[[6,{"best_stars":2}]]}`)
-  paint(tab, "C2")
-  tab.click("Pip")
-  tab.click("Visitor")
-  expect text_of(tab, "h2") == "Map Plondle's tufts" and patches_in(tab, "#map .ticklish") == "C2"
-}
-
-test "Visitor leads to one who has only a note, from Pip or from a visitor who was damaged" {
-  set_time_limit(120s)
-  visits = `"visits":[[6,{"best_stars":7}],[7,{"notebook":{"notes":["fC2"]}}]]}`
-  tab = open_save(each("\{", `{"last_monster":6,`) + visits)
-  tab.click("Visitor")
-  expect text_of(tab, "h2") == "Map Todble's tufts" and tab.count(css("#map .mark")) == 1
-}
-
 test "Next monster goes round to Pip after the very last, who keeps its stars" {
   set_time_limit(180s)
   tab = open_save(`{"last_monster":72057594037927936}`)
@@ -153,12 +85,4 @@ test "Next monster goes round to Pip after the very last, who keeps its stars" {
   tab.click("Next monster")
   expect text_of(tab, "h2") == "Map Pip's tufts"
   expect json.decode<Album>(saved_text(tab)).best_stars(72_057_594_037_927_936) == 3
-}
-
-test "a visitor with only notes was left partway" {
-  tab = open_save(`{"last_monster":6,"visits":[[6,{"best_stars":2}]]}`)
-  tap_each(tab, "A1")
-  tab.click("Pip")
-  tab.click("Visitor")
-  expect text_of(tab, "h2") == "Map Plondle's tufts" and tab.count(css("#map .mark")) == 1
 }

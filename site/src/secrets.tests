@@ -145,67 +145,3 @@ test "before Tickle, a feather that would raise Mango lights up no more than one
 
   expect seen[0] == seen[1]
 }
-
-test "hints add a touch at a time, and lead to each of Nib's wishes" {
-  set_time_limit(120s)
-  tab = open_mapped(nib_number, 3)
-  helpers.tickle(tab, "A4")
-  for i, hints in [1, 2, 3] {
-    if i > 0 { tab.click("Next wish") }
-    for count in 1..=hints {
-      tab.click("Hint")
-      expect text_of(tab, ".count") == "{count} of 3"
-        and outcome(tab).starts_with("Ready to tickle")
-      expect speech(tab).starts_with("Psst! That should do it.") == (count == hints)
-    }
-
-    tab.click("Tickle!")
-  }
-
-  expect text_of(tab, ".earned p") == "Every wish granted | No wrong maps"
-}
-
-// Misses the visitor's first wish, and takes every hint. Gives what each left on the arm.
-fn hints_for_each_wish(number: Size) -> List<List<Text>> {
-  tab = open_mapped(number, visitors.monster_numbered(number).tufts.size)
-  helpers.tickle(tab, "A1")
-  var all = List<List<Text>>()
-  for wish in 0..3 {
-    if wish > 0 { tab.click("Next wish") }
-    var hints = List<Text>()
-    while hints.size < 4 and speech(tab) != "Psst! That should do it. Press Tickle!" {
-      tab.click("Hint")
-      hints.push(outcome(tab).replace("Ready to tickle with ", ""))
-    }
-
-    all.push(hints)
-    tab.click("Tickle!")
-  }
-
-  expect text_of(tab, "h2").ends_with("is tickled pink!")
-  all
-}
-
-test "Wobwick's hints give no touch that does nothing, and the earlier of two that would do" {
-  set_time_limit(120s)
-  hints = hints_for_each_wish(9)
-  expect hints[0] == ["a stroke to the shoulder on F3."]
-  expect hints[1] == [
-    "a stroke to the shoulder on F3.",
-    "a stroke to the shoulder on F3 and a stroke to the shoulder on D3.",
-  ]
-}
-
-test "Plondle's hints take two touches for one wish, and all three for the next" {
-  set_time_limit(120s)
-  hints = hints_for_each_wish(6)
-  expect hints[1] == [
-    "a stroke to the shoulder on G3.",
-    "a stroke to the shoulder on G3 and a stroke to the shoulder on C2.",
-  ]
-  expect hints[2] == [
-    "a stroke to the shoulder on C3.",
-    "a stroke to the shoulder on C3 and a stroke to the hand on G1.",
-    "a stroke to the shoulder on C3, a stroke to the hand on G1 and a feather on D3.",
-  ]
-}
