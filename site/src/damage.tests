@@ -1,9 +1,9 @@
 // Saves that can't be read, in part or at all, and the notice that says so.
 import test_tabs { BrowserTab, css, role, wait }
 import ./helpers {
-  drag, grant_pip, map_pip, open_game, open_save, paint, patches_in, pip_save, saved_notes,
-  saved_sketch, saved_text, set_aside, speech, stars_of, store_save, sweep_bramble, tally, tap_each,
-  text_of,
+  drag, grant_pip, map_pip, open_game, open_laptop, open_save, paint, patches_in, pip_save,
+  saved_notes, saved_sketch, saved_text, set_aside, speech, stars_of, store_save, sweep_bramble,
+  tally, tap_each, text_of,
 }
 
 with test_tabs
@@ -98,6 +98,20 @@ test "a save that can't be read gives a new game, and one that can't be written 
   tab.set_storage_full(true)
   map_pip(tab)
   expect text_of(tab, "h2") == "Wish 1 of 2"
+}
+
+test "a second damaged save gets a notice too, and is put aside next to the first" {
+  tab = open_laptop()
+  (first, second) = (`{"is_muted":0}`, `{"last_monster":-3}`)
+  for (damaged, name) in [(first, "A1"), (second, "B1")] {
+    store_save(tab, damaged)
+    tab.reload()
+    expect tab.is_visible(some_lost)
+    paint(tab, name)
+    expect not tab.is_visible(some_lost) and patches_in(tab, "#map .ticklish") == name
+  }
+
+  expect set_aside(tab) == first and set_aside(tab, ending: ".unread.2") == second
 }
 
 test "the notice stays through moves that aren't saved, until it's dismissed" {

@@ -1,7 +1,7 @@
 import test_tabs { BrowserTab, css, wait }
 import ./helpers {
-  arm, center, color_at, drag, on_arm, open_game, open_mapped, outcome, paint, store_save,
-  stored_save, tap_each, text_of,
+  arm, center, color_at, drag, on_arm, open_game, open_mapped, outcome, paint, point_on_arm,
+  store_save, stored_save, tap_each, text_of,
 }
 import ./rules/visitors
 import ./scene/layout { Point }
@@ -49,8 +49,7 @@ test "a confirmed tuft's gauge keeps up with a drag, while another map is open" 
   tap_each(tab, "D2")
   expect gauges(tab) == "1 of 2, needs 2, needs 2"
   tab.pointer_down()
-  point = on_arm(tab, center("E2"))
-  tab.point_at(css(arm), point.x, point.y)
+  point_on_arm(tab, center("E2"))
   expect gauges(tab) == "2 of 2*, needs 2, needs 2"
   tab.pointer_up()
   tap_each(tab, "C2")

@@ -17,6 +17,15 @@ pub fn open_game() -> BrowserTab {
   tab
 }
 
+// A new game at 1366 by 768, with no touch screen.
+pub fn open_laptop() -> BrowserTab {
+  tab = open_blank_tab()
+  tab.set_frame_rate(10)
+  tab.resize(1366, 768)
+  tab.visit("/")
+  tab
+}
+
 // This is spelled apart from save.stet's, so that the tests would notice a change to that.
 const storage_key = "ticklish-monster"
 
@@ -41,8 +50,8 @@ pub fn open_save(save: Str) -> BrowserTab {
   tab
 }
 
-// Opens on a monster whose first maps are confirmed, and whose first wishes are granted.
-pub fn open_mapped(number: Size, maps_done: Int, wishes_done: Int = 0) -> BrowserTab {
+// Only this monster has been met. Its first maps are confirmed, and its first wishes are granted.
+pub fn mapped_album(number: Size, maps_done: Int, wishes_done: Int = 0) -> Album {
   guest = visitors.monster_numbered(number)
   var saved = Album()
   saved.last_monster = number
@@ -51,7 +60,11 @@ pub fn open_mapped(number: Size, maps_done: Int, wishes_done: Int = 0) -> Browse
     grant_wishes(edit progress, guest, wishes_done)
   })
 
-  tab = open_save(json.encode(saved))
+  saved
+}
+
+pub fn open_mapped(number: Size, maps_done: Int, wishes_done: Int = 0) -> BrowserTab {
+  tab = open_save(json.encode(mapped_album(number, maps_done, wishes_done: wishes_done)))
 
   // With this, the picture stays still unless something changes.
   tab.set_reduced_motion(true)
@@ -65,11 +78,16 @@ pub fn on_arm(tab: BrowserTab, point: Point) -> Point {
   point * (tab.bounding_box(css(arm)).width / layout.width)
 }
 
+// Moves the mouse to a point of the picture.
+pub fn point_on_arm(tab: BrowserTab, point: Point) {
+  pixel = on_arm(tab, point)
+  tab.point_at(css(arm), pixel.x, pixel.y)
+}
+
 // Presses on the first patch, moves over the others, and lets go.
 pub fn drag(tab: BrowserTab, path: Str) {
   for i, name in path.words().list() {
-    point = on_arm(tab, center(name))
-    tab.point_at(css(arm), point.x, point.y)
+    point_on_arm(tab, center(name))
     if i == 0 { tab.pointer_down() }
   }
 

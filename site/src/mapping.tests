@@ -1,8 +1,8 @@
 // Pip's Cherry is ticklish at C2, D2 and D3, and Mango at D2, E2, E3 and F2.
 import test_tabs { BrowserTab, css, role, wait }
 import ./helpers {
-  center, color_at, drag, map, open_game, outcome, paint, patches_in, speech, tally, tap_each,
-  text_of,
+  center, color_at, drag, map, open_game, open_laptop, outcome, paint, patches_in, speech, tally,
+  tap_each, text_of,
 }
 import ./scene/layout { Point }
 
@@ -56,6 +56,18 @@ test "the keyboard can paint" {
   expect patches_in(tab, "#map .ticklish") == "B1 B2"
 }
 
+test "a second finger paints nothing" {
+  tab = open_game()
+  tab.resize(390, 800)
+  tab.finger_down(css(map), center("A1").x, center("A1").y)
+  tab.finger_down(css(map), center("H4").x, center("H4").y, finger: 2)
+  tab.finger_move(css(map), center("G4").x, center("G4").y, finger: 2)
+  tab.finger_up(finger: 2)
+  tab.finger_move(css(map), center("B1").x, center("B1").y)
+  tab.finger_up()
+  expect patches_in(tab, "#map .ticklish") == "A1 B1"
+}
+
 test "a map can't be checked until it has a ticklish spot" {
   tab = open_game()
   expect tab.is_disabled("Check Cherry's map")
@@ -85,6 +97,26 @@ test "the monster objects to a map only until it has been repainted to agree wit
   paint(tab, "D3")
   expect speech(tab).starts_with("Why am I")
   expect outcome(tab) == "Cherry stands up for a feather on D3."
+}
+
+test "an objection outlasts a press, but not Clear, a sweep or another map, and Show me repeats it" {
+  set_time_limit(120s)
+  tab = open_laptop()
+  objection = "Ooh! Your map says Cherry lies flat for a feather on D3. But it stands up!"
+  drag(tab, "A1 B1")
+  paint(tab, "C2 D2")
+  tab.click("Check Cherry's map")
+  expect speech(tab) == objection
+  tap_each(tab, "H4")
+  expect speech(tab) == objection
+  expect outcome(tab) == "Cherry stands up for a feather on D3 and a feather on H4."
+  for ending in ["Clear", css(".sweeps button span", text: "Feather alone"), role(:tab, "Mango")] {
+    tab.click(ending)
+    expect speech(tab).starts_with("Why am I")
+    if ending == role(:tab, "Mango") { tab.click(role(:tab, "Cherry")) }
+    tab.click("Show me")
+    expect speech(tab) == objection
+  }
 }
 
 test "choosing the right touch settles an objection too" {

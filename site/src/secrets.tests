@@ -1,7 +1,7 @@
 // The page mustn't give the puzzle away. These tests make trials that the player shouldn't be able
 // to tell apart, and compare all the text and the parts of the picture that could show a result.
 import test_tabs { BrowserTab, css, wait }
-import ./helpers { arm, center, color_at, on_arm, open_mapped, outcome, speech, tap_each, text_of }
+import ./helpers { center, color_at, open_mapped, outcome, point_on_arm, speech, tap_each, text_of }
 import ./scene/layout { Point }
 
 with test_tabs
@@ -33,8 +33,7 @@ fn glimpse(tab: BrowserTab, touched: Str) -> Glimpse {
 fn glimpses_along(tab: BrowserTab, path: Str) -> List<Glimpse> {
   var seen = List<Glimpse>()
   for name in path.words() {
-    point = on_arm(tab, center(name))
-    tab.point_at(css(arm), point.x, point.y)
+    point_on_arm(tab, center(name))
     if seen.is_empty() { tab.pointer_down() }
     seen.push(glimpse(tab, name))
   }

@@ -1,7 +1,8 @@
 // Pip's Cherry is ticklish at C2, D2 and D3, and Mango at D2, E2, E3 and F2.
 import test_tabs { BrowserTab, css, wait }
 import ./helpers {
-  arm, center, color_at, drag, on_arm, open_game, outcome, speech, stored_save, tap_each, text_of,
+  arm, center, color_at, drag, map, on_arm, open_game, open_laptop, outcome, patches_in,
+  point_on_arm, speech, stored_save, tally, tap_each, text_of, touch_at,
 }
 
 with test_tabs
@@ -94,12 +95,57 @@ test "a second finger is ignored, and an interrupted tap takes nothing off" {
   expect outcome(tab) == "The skin is at rest."
 }
 
+test "a drag tries no patch that it goes round, and ends when it's let go off the picture" {
+  tab = open_laptop()
+  sky = Point { y: -300.0 }
+  for i, spot in [center("C2"), center("C2") + sky, center("F2") + sky, center("F2")] {
+    point_on_arm(tab, spot)
+    if i == 0 { tab.pointer_down() }
+  }
+
+  tab.point_at(css("h1"), 20.0, 10.0)
+  tab.pointer_up()
+  point_on_arm(tab, center("C2"))
+  expect outcome(tab) == "Mango stands up for a feather on F2."
+  expect tally(tab) == "1 of your 2 trials goes against this map."
+}
+
+test "the right button and Ctrl do nothing on the arm or the map, and a held Space acts once" {
+  tab = open_laptop()
+  point_on_arm(tab, center("C2"))
+  tab.right_click(css(arm))
+  tab.point_at(css(map), center("C2").x, center("C2").y)
+  tab.right_click(css(map))
+  tab.hover(css("h1"))
+  for surface in [arm, map] { tab.press_in(css(surface), "ctrl+space") }
+  expect outcome(tab) == "The skin is at rest." and patches_in(tab, "#map .ticklish") == ""
+  expect stored_save(tab) is none
+
+  tab.focus(css(arm))
+  tab.key_down("space")
+  for _ in 0..3 { tab.key_repeat("space") }
+  tab.key_up("space")
+  expect outcome(tab) == "No tuft stands up for a feather on A1."
+}
+
+// The picture is cropped at 640 wide, and whole at 641.
+test "a finger finds the patches at the skin's edges, and none beyond them, cropped or not" {
+  tab = open_game()
+  tab.resize(each(640, 641), 900)
+  picture = tab.bounding_box(css(arm))
+  for (name, x) in [("A1", -35.0), ("H2", 35.0), ("A3", -60.0)] {
+    touch_at(tab, [Point { x: picture.x, y: picture.y } + on_arm(tab, center(name) + Point { x })])
+  }
+
+  expect outcome(tab) == "No tuft stands up for a feather on A1 and a feather on H2."
+}
+
 // Swipes by this much at a time until the target is all in view. Each swipe has to move the page.
 fn swipe_to(tab: BrowserTab, target: Str, height: F64, from: Point, distance: F64) {
   loop {
     box = tab.bounding_box(target)
     if box.y >= 0.0 and box.y + box.height <= height { return }
-    helpers.touch_at(tab, [from, from + Point { y: distance }])
+    touch_at(tab, [from, from + Point { y: distance }])
     expect tab.bounding_box(target).y != box.y
   }
 }
@@ -122,10 +168,10 @@ test "on a phone held sideways, a finger on a patch drags a feather and not the 
   tab.scroll_by(css("h1"), 0.0, 250.0)
   picture = tab.bounding_box(css(arm))
   corner = Point { x: picture.x, y: picture.y }
-  helpers.touch_at(tab, ["C2", "D2", "E2"].map(name => corner + on_arm(tab, center(name))))
+  touch_at(tab, ["C2", "D2", "E2"].map(name => corner + on_arm(tab, center(name))))
   expect tab.bounding_box(css(arm)) == picture
   expect outcome(tab) == "Mango stands up for a feather on E2."
-  expect helpers.tally(tab) == "2 of your 3 trials go against this map."
+  expect tally(tab) == "2 of your 3 trials go against this map."
 }
 
 test "a click beside the skin gives the arm the keys, and doesn't move the page" {
