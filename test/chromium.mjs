@@ -62,6 +62,11 @@ async function openTab(profile) {
       const options = { expression, awaitPromise: true, returnByValue: true };
       return (await send("Runtime.evaluate", options)).result.value;
     },
+
+    // Calls one of the functions that a script has left in the page's `probe`.
+    probe(name, ...values) {
+      return this.run((name, values) => probe[name](...values), name, values);
+    },
     async close() {
       // If it were killed, its helpers might go on writing to the profile as that's removed.
       browser.stdio[3].write(JSON.stringify({ id: ++lastId, method: "Browser.close" }) + "\0");
@@ -70,36 +75,26 @@ async function openTab(profile) {
   };
 }
 
-// This runs in the page, before its own script. With no GPU, every frame of the picture is slow.
-function prepare(save) {
-  localStorage.setItem("ticklish-monster", save);
-  const nextFrame = requestAnimationFrame;
-  window.requestAnimationFrame = draw => setTimeout(() => nextFrame(draw), 100);
-}
-
-// Opens the page from this save, on a screen of this size.
-export async function openGame(tab, url, { width, height, hasTouch = true, save = "{}" }) {
-  await tab.send("Emulation.setDeviceMetricsOverride", {
-    width, height, deviceScaleFactor: 1, mobile: hasTouch,
-  });
-  await tab.send("Emulation.setTouchEmulationEnabled", { enabled: hasTouch });
-  const source = `(${prepare})(${JSON.stringify(save)})`;
-  const script = await tab.send("Page.addScriptToEvaluateOnNewDocument", { source });
-  await tab.visit(url);
-  await tab.send("Page.removeScriptToEvaluateOnNewDocument", script);
-
-  // The first screen comes as HTML, and the picture is drawn once the page's script has started.
-  await tab.run(async () => {
-    const arm = () => document.querySelector("#arm").getContext("2d");
-    do await new Promise(requestAnimationFrame);
-    while (arm().getImageData(800, 700, 1, 1).data[3] == 0);
-  });
-}
-
 // Puts fingers down or moves them, or with no points lifts them.
 export function touch(tab, type, ...points) {
   const touchPoints = points.map(({ x, y }, id) => ({ x, y, id }));
   return tab.send("Input.dispatchTouchEvent", { type, touchPoints });
+}
+
+const eventTypes = {
+  finger: { down: "touchStart", move: "touchMove", up: "touchEnd" },
+  mouse: { down: "mousePressed", move: "mouseMoved", up: "mouseReleased" },
+};
+
+// Has the "mouse" or a "finger" go "down", "move" or come "up" at a point of the window. The
+// timestamp is in seconds, and is the present if it's left out.
+export function point(tab, pointer, action, { x, y }, { clickCount = 1, timestamp } = {}) {
+  const type = eventTypes[pointer][action];
+  if (pointer == "mouse") {
+    return tab.send("Input.dispatchMouseEvent", { type, x, y, button: "left", clickCount, timestamp });
+  }
+  const touchPoints = action == "up" ? [] : [{ x, y }];
+  return tab.send("Input.dispatchTouchEvent", { type, touchPoints, timestamp });
 }
 
 export function fail(message) {

@@ -4,13 +4,13 @@
 //
 // This is a script because a page test can't move a control, or choose when a press happened.
 import { setTimeout as sleep } from "node:timers/promises";
-import { fail, openGame, withTab } from "./chromium.mjs";
-import { granPhases, saveFor } from "./saves.mjs";
+import { fail, point, withTab } from "./chromium.mjs";
+import { openGame } from "./game.mjs";
+import { granPhases, pip, saveFor } from "./saves.mjs";
 
 const button = text => ({ selector: "button", text });
 const help = { selector: '[aria-label="How to play"]' };
-const pip = { number: 0, maps: [["C2 D2 D3"], ["D2 E2 E3 F2"]] };
-const unchecked = maps => saveFor({ ...pip, maps }).replaceAll("true", "false");
+const wrongMap = saveFor({ ...pip, maps: [["C2"]], isConfirmed: false });
 const cherryTab = { selector: '[role="tab"]' };
 
 // Each has the presses that lead up to it, and then the first half.
@@ -18,7 +18,7 @@ const firstHalves = {
   "Got it": { presses: [help, button("Got it")] },
   "beside the help": { presses: [help, { x: 4, y: 300 }] },
   "Dismiss": { save: `{"is_muted":0}`, presses: [button("Dismiss")] },
-  "Check": { save: unchecked([["C2"]]), presses: [button("Check Cherry's map")] },
+  "Check": { save: wrongMap, presses: [button("Check Cherry's map")] },
   "Next tuft": { save: granPhases.mapping, presses: [cherryTab, button("Next tuft")] },
   "Show me": { save: `{"visits":[[0,{"notebook":{"notes":["fC2"]}}]]}`, presses: [button("Show me")] },
   "a sweep": { save: granPhases.mapping, presses: [{ selector: ".sweeps button" }] },
@@ -73,7 +73,7 @@ function installProbe() {
 
     state: () => ({
       text: document.body.innerText,
-      save: localStorage.getItem("ticklish-monster"),
+      save: game.save(),
       focus: [...document.querySelectorAll("*")].indexOf(document.activeElement),
       selection: String(getSelection()),
       chosen: [...document.querySelectorAll(":open, :checked, [aria-pressed=true]")].map(it => it.outerHTML),
@@ -83,45 +83,37 @@ function installProbe() {
 }
 
 // A press carries its own time, so a slow machine can't turn a second half into a later press.
-async function press(tab, pointer, { x, y }, seconds, clickCount) {
-  for (const [isDown, timestamp] of [[true, seconds], [false, seconds + 0.005]]) {
-    if (pointer == "finger") {
-      const [type, touchPoints] = isDown ? ["touchStart", [{ x, y }]] : ["touchEnd", []];
-      await tab.send("Input.dispatchTouchEvent", { type, touchPoints, timestamp });
-    } else {
-      const type = isDown ? "mousePressed" : "mouseReleased";
-      await tab.send("Input.dispatchMouseEvent", { type, x, y, button: "left", clickCount, timestamp });
-    }
-  }
+async function press(tab, pointer, spot, seconds, clickCount) {
+  await point(tab, pointer, "down", spot, { clickCount, timestamp: seconds });
+  await point(tab, pointer, "up", spot, { clickCount, timestamp: seconds + 0.005 });
   await sleep(30);
 }
 
 async function check(tab, url, pointer, name, { save, presses }) {
-  const probe = (name, ...values) => tab.run((name, rest) => probe[name](...rest), name, values);
   await openGame(tab, url, { width: 412, height: 915, hasTouch: pointer == "finger", save });
   await tab.run(installProbe);
 
   let spot, seconds;
   for (const [i, target] of presses.entries()) {
     if (i > 0) await sleep(500);
-    spot = target.selector ? await probe("find", target) : target;
+    spot = target.selector ? await tab.probe("find", target) : target;
     seconds = Date.now() / 1000;
     await press(tab, pointer, spot, seconds, 1);
   }
 
   for (const [i, control] of controls.entries()) {
-    if (!await probe("bring", control, spot)) continue;
-    const before = await probe("state");
+    if (!await tab.probe("bring", control, spot)) continue;
+    const before = await tab.probe("state");
     await press(tab, pointer, spot, seconds + 0.1 + 0.03 * i, 2);
-    const after = await probe("state");
+    const after = await tab.probe("state");
     const changed = Object.keys(before).filter(key => `${before[key]}` != `${after[key]}`);
     if (changed.length > 0) return fail(`${name}, by ${pointer}, and then ${control}: ${changed} changed`);
   }
 
-  await probe("bring", "nav button:nth-child(3)", spot);
+  await tab.probe("bring", "nav button:nth-child(3)", spot);
   await sleep(500);
   await press(tab, pointer, spot, Date.now() / 1000, 1);
-  if (!(await probe("state")).text.includes("Map Nib's tufts")) {
+  if (!(await tab.probe("state")).text.includes("Map Nib's tufts")) {
     fail(`${name}, by ${pointer}: a later press didn't count`);
   }
 }

@@ -3,8 +3,9 @@
 //
 // This is a script because a page test can't listen, and its clock isn't the one that sound keeps.
 import { setTimeout as sleep } from "node:timers/promises";
-import { fail, openGame, touch, withTab } from "./chromium.mjs";
-import { saveFor } from "./saves.mjs";
+import { fail, point, withTab } from "./chromium.mjs";
+import { openGame, placeOf } from "./game.mjs";
+import { pip, saveFor } from "./saves.mjs";
 
 // This runs in the page. It notes when each note that reaches the speaker really starts.
 function installProbe() {
@@ -38,12 +39,9 @@ function installProbe() {
   new MutationObserver(() => causes.push({ text: outcome.innerText, time: performance.now() }))
     .observe(outcome, { subtree: true, childList: true, characterData: true });
 
-  const press = label => [...document.querySelectorAll("button")].find(it => it.innerText == label).click();
   const sleep = ms => new Promise(resolve => setTimeout(resolve, ms));
 
   window.probe = {
-    press,
-
     // Presses Tickle, and stops the sound's clock between these times after it, as a call might.
     async tickleHeldUp(from, until) {
       const { context } = [...outputs.keys()][0];
@@ -53,7 +51,7 @@ function installProbe() {
         return context.suspend();
       };
       if (from == 0) await hold();
-      press("Tickle!");
+      game.press("Tickle!");
       if (from > 0) sleep(from).then(hold);
       await sleep(until);
       await resume();
@@ -70,27 +68,17 @@ function installProbe() {
         return { voice, delay: Math.round(time - cause?.time) };
       });
     },
-
-    placeOf(name) {
-      const label = [...document.querySelectorAll(".patch .name")].find(it => it.textContent == name);
-      const { x, y, width } = document.querySelector("#arm").getBoundingClientRect();
-      const unit = width / 1100;
-      return { x: x + label.getAttribute("x") * unit, y: y + (label.getAttribute("y") - 31) * unit };
-    },
   };
 }
 
 // Presses the first patch, takes this long to move over the others, and lets go.
 async function drag(tab, pointer, path, ms) {
-  const places = await tab.run(names => names.map(probe.placeOf), path.split(" "));
-  const mouse = (type, place) =>
-    tab.send("Input.dispatchMouseEvent", { type, ...place, button: "left", clickCount: 1 });
+  const places = await Promise.all(path.split(" ").map(name => placeOf(tab, name)));
   for (const [i, place] of places.entries()) {
-    if (pointer == "finger") await touch(tab, i == 0 ? "touchStart" : "touchMove", place);
-    else await mouse(i == 0 ? "mousePressed" : "mouseMoved", place);
+    await point(tab, pointer, i == 0 ? "down" : "move", place);
     await sleep(ms / places.length);
   }
-  await (pointer == "finger" ? touch(tab, "touchEnd") : mouse("mouseReleased", places.at(-1)));
+  await point(tab, pointer, "up", places.at(-1));
 }
 
 // Each try has a new browser, which forbids sound until it has been tapped or clicked.
@@ -107,7 +95,7 @@ async function soundsOf(pointer, save, steps) {
     await tab.run(installProbe);
     await steps(tab);
     await sleep(1000);
-    sounds = await tab.run(() => probe.sounds());
+    sounds = await tab.probe("sounds");
   });
   return sounds;
 }
@@ -136,21 +124,22 @@ for (const [pointer, expected] of [["finger", "Cherry"], ["mouse", "Cherry Mango
 
 // The finger doesn't wait for the page before it lifts, or a busy machine would make it a long press.
 await listen("a first tap", { pointer: "finger", expected: "Cherry" }, async tab => {
-  const place = await tab.run(() => probe.placeOf("C2"));
-  await Promise.all([touch(tab, "touchStart", place), sleep(50).then(() => touch(tab, "touchEnd"))]);
+  const place = await placeOf(tab, "C2");
+  const finger = action => point(tab, "finger", action, place);
+  await Promise.all([finger("down"), sleep(50).then(() => finger("up"))]);
 });
 
 // A missed wish gives Cherry's giggle. Then one that's granted gives Mango's, and the fanfare.
-const save = saveFor({ number: 0, maps: [["C2 D2 D3"], ["D2 E2 E3 F2"]] });
+const save = saveFor(pip);
 const holdUps = [
   [0, 100, "Cherry Mango fanfare"], [0, 330], [0, 550, "Cherry"], [0, 1500, "Cherry"], [100, 700],
 ];
 for (const [from, until, expected] of holdUps) {
   await listen(`held up from ${from} to ${until} ms`, { pointer: "mouse", save, expected }, async tab => {
     await drag(tab, "mouse", "C2", 200);
-    await tab.run(() => probe.press("Tickle!"));
+    await tab.run(() => game.press("Tickle!"));
     await sleep(600);
     await drag(tab, "mouse", "C2 F2", 0);
-    await tab.run((from, until) => probe.tickleHeldUp(from, until), from, until);
+    await tab.probe("tickleHeldUp", from, until);
   });
 }

@@ -3,7 +3,8 @@
 // control, or over another, and nothing scrolls sideways.
 //
 // This is a script because a page test can't set the browser's type, or measure a line of text.
-import { fail, openGame, withTab } from "./chromium.mjs";
+import { fail, withTab } from "./chromium.mjs";
+import { openGame } from "./game.mjs";
 import { granPhases } from "./saves.mjs";
 
 const screens = [

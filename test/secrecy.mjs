@@ -3,19 +3,9 @@
 // patches must change the page in just the same way, once those patches' names are set aside.
 //
 // This is a script because a page test can't list an element's attributes or computed styles.
-import { withTab } from "./chromium.mjs";
-import { saveFor } from "./saves.mjs";
-
-const pip = { number: 0, maps: [["C2 D2 D3"], ["D2 E2 E3 F2"]] };
-const nib = { number: 2, maps: [["C2 C3 D3"], ["D3", "D2 E3 D4"], ["F2", "F1 G1 E2 G2 F3 G3"]] };
-const swoosh = {
-  number: 3,
-  maps: [
-    ["C2 D2 D3", "", "strokes_out"],
-    ["D2 D3", "D1 E1 C2 E2 E3"],
-    ["D2 E2", "C2 F2 D3 E3 F3", "strokes_in"],
-  ],
-};
+import { fail, point, withTab } from "./chromium.mjs";
+import { openGame, placeOf } from "./game.mjs";
+import { nib, pip, saveFor, swoosh } from "./saves.mjs";
 
 // A case's trials have the same tools. The first touches only plain skin, and the last grants the
 // wish. Once a wish has been missed, there's a Hint button too.
@@ -37,15 +27,7 @@ const cases = [
 // This runs in the page.
 function installProbe() {
   const arm = () => document.querySelector("#arm");
-  const nameOf = patch => patch.querySelector(".name").textContent;
   const nextFrame = () => new Promise(requestAnimationFrame);
-
-  // The picture is 1100 units wide, and the maps use the same units.
-  const unit = width => width / 1100;
-  function centerOf(name) {
-    const label = [...document.querySelectorAll(".patch .name")].find(it => it.textContent == name);
-    return { x: +label.getAttribute("x"), y: label.getAttribute("y") - 31 };
-  }
 
   // Sizes and places are left out, since some patches' names are wider than others.
   const isPlace = /^(cx|cy|width|height|(block|inline)-size|.*-origin|grid-template-.*)$/;
@@ -72,15 +54,15 @@ function installProbe() {
     }
 
     for (const [i, child] of [...element.children].entries()) {
-      const step = child.matches(".patch") ? `[${nameOf(child)}]` : `${child.localName}:${i}`;
+      const step = child.matches(".patch") ? `[${game.nameOf(child)}]` : `${child.localName}:${i}`;
       describe(child, `${path}/${step}`, facts);
     }
   }
 
   // Counts the picture's pixels that have changed, away from the touches.
   function strayPixels(before, after, touched) {
-    const scale = unit(after.width);
-    const centers = touched.map(centerOf);
+    const scale = after.width / game.pictureWidth;
+    const centers = touched.map(game.centerOf);
     const [old, now] = [before, after].map(image => new Uint32Array(image.data.buffer));
     let count = 0;
     for (let i = 0; i < now.length; i++) {
@@ -108,13 +90,8 @@ function installProbe() {
     async lookAt(moment, touched) { looks[moment].push(await look(touched)) },
 
     async press(label) {
-      [...document.querySelectorAll("button")].find(it => it.innerText.trim() == label).click();
+      game.press(label);
       await nextFrame();
-    },
-
-    placeOf(name) {
-      const [box, { x, y }] = [arm().getBoundingClientRect(), centerOf(name)];
-      return { x: box.x + x * unit(box.width), y: box.y + y * unit(box.width) };
     },
 
     // Whatever one trial has changed, all of them must have changed alike.
@@ -145,51 +122,38 @@ function installProbe() {
 }
 
 async function leaksIn(tab, url, example) {
-  const probe = (name, ...values) => tab.run((name, rest) => probe[name](...rest), name, values);
-  const mouse = (type, place) =>
-    tab.send("Input.dispatchMouseEvent", { type, ...place, button: "left", clickCount: 1 });
-
-  await tab.run(save => localStorage.setItem("ticklish-monster", save), saveFor(example));
-  await tab.visit(url);
-  await tab.run(async () => {
-    while (!document.querySelector(".atlas")) await new Promise(requestAnimationFrame);
-  });
+  const screen = { width: 1280, height: 800, hasTouch: false, hasFewFrames: false };
+  await openGame(tab, url, { ...screen, save: saveFor(example) });
   await tab.run(installProbe);
-  await probe("lookAtBareArm");
+  await tab.probe("lookAtBareArm");
   for (const trial of example.trials) {
-    await probe("press", "Clear");
+    await tab.probe("press", "Clear");
     const touched = trial.split(" ");
     for (const [i, name] of touched.entries()) {
-      await probe("press", example.tools[i]);
-      const place = await probe("placeOf", name);
-      await mouse("mousePressed", place);
-      if (i == touched.length - 1) await probe("lookAt", "held", touched);
-      await mouse("mouseReleased", place);
+      await tab.probe("press", example.tools[i]);
+      const place = await placeOf(tab, name);
+      await point(tab, "mouse", "down", place);
+      if (i == touched.length - 1) await tab.probe("lookAt", "held", touched);
+      await point(tab, "mouse", "up", place);
     }
-    await probe("lookAt", "let go", touched);
+    await tab.probe("lookAt", "let go", touched);
   }
 
-  const found = [...await probe("leaks", "held"), ...await probe("leaks", "let go")];
-  await probe("press", "Tickle!");
+  const found = [...await tab.probe("leaks", "held"), ...await tab.probe("leaks", "let go")];
+  await tab.probe("press", "Tickle!");
   const isGranted = await tab.run(() => /Next wish|tickled pink/.test(document.body.innerText));
   return isGranted ? found : [...found, "the last trial didn't grant the wish"];
 }
 
 await withTab(async (tab, url) => {
-  await tab.send("Emulation.setDeviceMetricsOverride", {
-    width: 1280, height: 800, deviceScaleFactor: 1, mobile: false,
-  });
-
   // With this, the picture stays still unless something changes.
   await tab.send("Emulation.setEmulatedMedia", {
     features: [{ name: "prefers-reduced-motion", value: "reduce" }],
   });
-  await tab.visit(url);
   for (const example of cases) {
     const found = await leaksIn(tab, url, example);
     if (found.length == 0) continue;
-    console.error(`Monster ${example.number}, wish ${example.wish}, on ${example.trials.join(", ")}:`);
-    for (const leak of found.slice(0, 5)) console.error(`  ${leak}`);
-    process.exitCode = 1;
+    const name = `Monster ${example.number}, wish ${example.wish}, on ${example.trials.join(", ")}`;
+    fail([`${name}:`, ...found.slice(0, 5)].join("\n  "));
   }
 });

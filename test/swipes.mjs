@@ -4,7 +4,8 @@
 //
 // This is a script because a page test can't ask what's at a point, or leave the page zoomed in.
 import { setTimeout as sleep } from "node:timers/promises";
-import { fail, openGame, touch, withTab } from "./chromium.mjs";
+import { fail, touch, withTab } from "./chromium.mjs";
+import { openGame } from "./game.mjs";
 import { granPhases } from "./saves.mjs";
 
 const side = 40;
@@ -53,28 +54,23 @@ function installProbe(side, swipeLength) {
       });
     },
 
-    // The maps' patches give the arm's too, since both are in the units of a picture 1100 wide.
     patchesThatScroll() {
       const found = new Set();
       for (const surface of document.querySelectorAll("#arm, #map")) {
-        for (const patch of document.querySelector("svg:has(.patch)").querySelectorAll(".patch")) {
-          const corners = [...patch.querySelector(".skin").points];
-          for (const corner of corners) {
-            const place = () => {
-              if (surface.id == "map") return corner.matrixTransform(surface.getScreenCTM());
-              const { x, y, width } = surface.getBoundingClientRect();
-              return { x: x + corner.x * width / 1100, y: y + corner.y * width / 1100 };
-            };
+        for (const patch of game.patches()) {
+          for (const corner of game.cornersOf(patch)) {
+            const place = () =>
+              surface.id == "map" ? corner.matrixTransform(surface.getScreenCTM()) : game.onArm(corner);
             scrollBy(0, place().y - innerHeight / 2);
             const { x, y } = place();
-            if (x < innerWidth && scrollsPage(x, y)) found.add(patch.querySelector(".name").textContent);
+            if (x < innerWidth && scrollsPage(x, y)) found.add(game.nameOf(patch));
           }
         }
       }
       return [...found];
     },
 
-    game: () => [document.body.innerText, localStorage.getItem("ticklish-monster")].join(),
+    state: () => [document.body.innerText, game.save()].join(),
   };
 }
 
@@ -90,15 +86,15 @@ async function swipe(tab, from, way) {
 
 async function checkSwipes(tab, name, tries) {
   await tab.run(installProbe, side, swipeLength);
-  const loose = await tab.run(() => probe.patchesThatScroll());
+  const loose = await tab.probe("patchesThatScroll");
   if (loose.length > 0) fail(`${name}: a finger on ${loose.join(", ")} would scroll`);
 
-  const stops = await tab.run(() => probe.stops());
+  const stops = await tab.probe("stops");
   const stuck = stops.filter(stop => !stop.square).map(stop => stop.top);
   if (stuck.length > 0) return fail(`${name}: stuck at places from ${stuck[0]} to ${stuck.at(-1)}`);
 
   // Those squares were found by their styles, so some are tried with a finger too.
-  const before = await tab.run(() => probe.game());
+  const before = await tab.probe("state");
   for (let i = 0; i < tries; i++) {
     const { top, way, square } = stops[Math.floor(stops.length * (i + 0.5) / tries)];
     await tab.run(top => {
@@ -110,7 +106,7 @@ async function checkSwipes(tab, name, tries) {
     if (moved * way >= 0) fail(`${name}: a swipe at ${top} moved the page by ${moved}`);
   }
 
-  if (await tab.run(() => probe.game()) != before) fail(`${name}: swipes changed the game`);
+  if (await tab.probe("state") != before) fail(`${name}: swipes changed the game`);
 }
 
 // Zoomed in, the skin or the map can fill the screen, and then two fingers are the only way out.
