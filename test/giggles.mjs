@@ -129,12 +129,30 @@ await listen("a first tap", { pointer: "finger", expected: "Cherry" }, async tab
   await Promise.all([finger("down"), sleep(50).then(() => finger("up"))]);
 });
 
+// Cherry stands up while the sound is off, and is still standing when it's turned on again.
+await listen("the sound turned off and on", { pointer: "mouse", expected: "Mango" }, async tab => {
+  const switchSound = () => tab.run(() => document.querySelector('[aria-label="Sound"]').click());
+  await switchSound();
+  await drag(tab, "mouse", "C2", 50);
+  await sleep(600);
+  await switchSound();
+  await sleep(600);
+  await drag(tab, "mouse", "F2", 50);
+});
+
 // A missed wish gives Cherry's giggle. Then one that's granted gives Mango's, and the fanfare.
 const save = saveFor(pip);
+
+// The clock is stopped from and until these milliseconds after the second Tickle. Where the sounds
+// may fairly be played or dropped, none are listed, and any that come just have to be on time.
 const holdUps = [
-  [0, 100, "Cherry Mango fanfare"], [0, 330], [0, 550, "Cherry"], [0, 1500, "Cherry"], [100, 700],
+  { from: 0, until: 100, expected: "Cherry Mango fanfare" },
+  { from: 0, until: 330 },
+  { from: 0, until: 550, expected: "Cherry" },
+  { from: 0, until: 1500, expected: "Cherry" },
+  { from: 100, until: 700 },
 ];
-for (const [from, until, expected] of holdUps) {
+for (const { from, until, expected } of holdUps) {
   await listen(`held up from ${from} to ${until} ms`, { pointer: "mouse", save, expected }, async tab => {
     await drag(tab, "mouse", "C2", 200);
     await tab.run(() => game.press("Tickle!"));

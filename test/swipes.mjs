@@ -11,10 +11,19 @@ import { granPhases } from "./saves.mjs";
 const side = 40;
 const swipeLength = 80;
 
+// Phones held sideways are where the page once got stuck, so they get every phase and more swipes.
+const sidewaysPhones = [[640, 360], [568, 320], [844, 390]];
+
 // A browser's bars leave less of a phone's screen than its full size.
-const screens = [
-  [640, 360], [568, 320], [844, 390], [480, 320], [568, 232], [641, 280], [932, 330], [1001, 400],
-  [320, 480], [390, 800], [768, 1024], [1024, 600],
+const otherScreens = [
+  [480, 320], [568, 232], [641, 280], [932, 330], [1001, 400], [320, 480], [390, 800], [768, 1024],
+  [1024, 600],
+];
+
+// Each says how many swipes to try with a finger, in each phase that it checks.
+const rounds = [
+  { screens: sidewaysPhones, swipes: { mapping: 9, wishing: 1, finished: 1 } },
+  { screens: otherScreens, swipes: { mapping: 1 } },
 ];
 
 // This runs in the page.
@@ -124,11 +133,12 @@ async function checkZoom(tab, surface) {
 }
 
 await withTab(async (tab, url) => {
-  for (const [i, [width, height]] of screens.entries()) {
-    for (const [phase, save] of Object.entries(granPhases)) {
-      if (phase != "mapping" && i > 2) continue;
-      await openGame(tab, url, { width, height, save });
-      await checkSwipes(tab, `${width} by ${height}, ${phase}`, phase == "mapping" && i < 3 ? 9 : 1);
+  for (const { screens, swipes } of rounds) {
+    for (const [width, height] of screens) {
+      for (const [phase, tries] of Object.entries(swipes)) {
+        await openGame(tab, url, { width, height, save: granPhases[phase] });
+        await checkSwipes(tab, `${width} by ${height}, ${phase}`, tries);
+      }
     }
   }
 
