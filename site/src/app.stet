@@ -1,6 +1,7 @@
 import widgets/toasts
 import widgets/tooltips
 import ./cursor
+import ./double_press { DoublePressGuard }
 import ./finished { Finished }
 import ./game
 import ./gauges { Gauges }
@@ -16,7 +17,6 @@ import ./rules/visit { Visit }
 import ./rules/visitors
 import ./sound { SoundSwitch }
 import ./stage { Stage }
-import ./step { DoublePressGuard }
 import ./tray { Tray }
 import ./wishing { Wishing }
 import ./words

@@ -1,6 +1,7 @@
 // The notebook's page for painting one tuft's zones.
 import widgets/tabs
 import ./cursor
+import ./double_press
 import ./game
 import ./honeycomb { Honeycomb }
 import ./rules/monster { tuft_names }
@@ -107,7 +108,7 @@ view Map(name: Str) {
   var painting: Int? = none
 
   fn pointer_down(event: PointerEvent) {
-    if event.button != 0 or @painting is not none or step.is_second_half(event) { return }
+    if event.button != 0 or @painting is not none or double_press.is_second_half(event) { return }
     @painting = event.id
     pointer_move(event)
   }

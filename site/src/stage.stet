@@ -1,13 +1,13 @@
 // The canvas with the monster on it, and the pointer and keys that touch its arm.
 import browser
 import ./cursor
+import ./double_press
 import ./game
 import ./rules/skin { Patch }
 import ./scene/layout { Point }
 import ./scene/motion { Motion }
 import ./scene/picture
 import ./scene/scene { Scene, Signal, Study }
-import ./step
 
 live scene = Scene {
   look: game.profile.look,
@@ -71,7 +71,7 @@ fn patch_under(event: PointerEvent) -> Patch? {
 }
 
 fn pointer_down(event: PointerEvent) {
-  if event.button != 0 or @pressing is not none or step.is_second_half(event) { return }
+  if event.button != 0 or @pressing is not none or double_press.is_second_half(event) { return }
   patch = patch_under(event) else return
   @pressing = event.id
   cursor.point_at(patch)
