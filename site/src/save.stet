@@ -12,59 +12,55 @@ live slot = storage.slot(save_key, Album(), on.outside_change: read_again())
 live watcher = storage.watch(save_key, on.outside_change: read_again())
 
 // A damaged save stays as it is until the next move, when the slot puts its text aside.
-var damaged_text = unreadable_text()
+data Damage {
+  // The text that can't be read, while it's still the save.
+  text: Text? = none,
+  // What could be read of that text, until a move hands it to the slot.
+  rescued: Album? = none,
+  notice: Text? = none,
+  // A tab that missed the damage comes on it in a move, which mustn't take the notice away unseen.
+  is_notice_seen: Bool = false,
+}
 
-// What could be read of that text, until a move hands it to the slot.
-var rescued = rescued_album()
+var damage = damage_in(unreadable_text())
 
-pub live album = @rescued else @slot.value
-
-var notice = damage_notice()
-
-// A tab that missed the damage comes on it in a move, which mustn't take the notice away unseen.
-var is_notice_seen = false
+pub live album = @damage.rescued else @slot.value
 
 task show_notice {
-  restart on @notice, @damaged_text
+  restart on @damage.notice, @damage.text
 
-  text = @notice else return
-  @is_notice_seen = true
-  _ = await toasts.show_with_button(text, "Dismiss", kind: :warning, duration: 0s)
+  notice = @damage.notice else return
+  @damage.is_notice_seen = true
+  _ = await toasts.show_with_button(notice, "Dismiss", kind: :warning, duration: 0s)
 }
 
 fn unreadable_text() -> Text? {
   if @slot.is_unreadable { Storage.get(:local, save_key) } else { none }
 }
 
-fn rescued_album() -> Album? { rescue(try @damaged_text) }
-
-fn damage_notice() -> Text? {
-  if @damaged_text is none { return none }
-  "{if @rescued is none { "Your" } else { "Some of your" }} saved game couldn't be read."
+fn damage_in(unreadable: Text?) -> Damage {
+  text = unreadable else return Damage {}
+  rescued = rescue(text)
+  notice = "{if rescued is none { "Your" } else { "Some of your" }} saved game couldn't be read."
+  Damage { text, rescued, notice }
 }
 
 pub fn read_again() {
   @slot.read_again()
   text = unreadable_text()
-  if text != @damaged_text {
-    @damaged_text = text
-    @rescued = rescued_album()
-    @notice = damage_notice()
-    @is_notice_seen = false
-  }
-
+  if text != @damage.text { @damage = damage_in(text) }
   game.hear_other_tab()
 }
 
 // Makes a move in the newest album, and saves it. If it outranks the notes, they make room for it.
 pub fn change<R: Owned>(move: pure fn(edit Album) -> R, outranks_notes: Bool = false) -> R {
   read_again()
-  if @rescued.take() is some(kept) { @slot.set(kept) }
+  if @damage.rescued.take() is some(kept) { @slot.set(kept) }
   outcome = @slot.change(move)
   if @slot.has_failed and outranks_notes { save_without_notes() }
   if not @slot.has_failed and not @slot.is_unreadable {
-    @damaged_text = none
-    if @is_notice_seen { @notice = none }
+    @damage.text = none
+    if @damage.is_notice_seen { @damage.notice = none }
   }
 
   outcome
