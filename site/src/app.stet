@@ -15,6 +15,7 @@ import ./rules/sight { Sight }
 import ./rules/skin
 import ./rules/visit { Visit }
 import ./rules/visitors
+import ./save
 import ./sound { SoundSwitch }
 import ./stage { Stage }
 import ./tray { Tray }
@@ -26,6 +27,9 @@ import ./zoom
 claim before Visit.check_map { game.catch_up returned false }
 claim before Visit.try_wish { game.catch_up returned false }
 claim before Visit.start_over { game.catch_up returned false }
+
+// No move is saved before the page has looked for damage, and for another tab's moves.
+claim before save.change { save.read_again called }
 
 // A trial is noted only as it comes onto the arm. There's one way onto the arm, which notes it.
 claim before Visit.note(_, _, noted) {

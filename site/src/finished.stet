@@ -8,8 +8,8 @@ pub view Finished() {
   <h2>"{game.profile.name} is tickled pink!"</h2>
   <ul class="awards" aria-label="Stars">
     <Award is_earned={true} text="Every wish granted"/>
-    <Award is_earned={not game.visit.had_wrong_map} text="No wrong maps"/>
-    <Award is_earned={not game.visit.had_missed_wish} text="No missed wishes"/>
+    <Award is_earned={not game.progress.had_wrong_map} text="No wrong maps"/>
+    <Award is_earned={not game.progress.had_missed_wish} text="No missed wishes"/>
   </ul>
   <Atlas/>
   <div class="actions">

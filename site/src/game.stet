@@ -1,5 +1,7 @@
 // The state of the game, and the things that a player can do to it.
+import storage
 import ./remarks { Remark }
+import ./rules/album { Album }
 import ./rules/bench { Arrival, Bench, Move, Sweep }
 import ./rules/gauge { gauges_of }
 import ./rules/monster { Look, Monster }
@@ -18,16 +20,16 @@ pub var number = save.album.last_monster
 // The views get only the profile and the sight, so none of them can give the puzzle away.
 live monster = visitors.monster_numbered(@number)
 pub live profile = @monster.profile()
-live noted_visit = save.album.visit(@number, @monster)
+live visit = save.album.visit(@number, @monster)
 
-// This leaves out the notes, so that another tab's trials don't count as a change to it.
-pub live visit = @noted_visit.without_notes()
+// The paint, the wishes and the stars. Another tab's trials are no change to this.
+pub live progress = @visit.without_notes()
 
 pub var bench = Bench()
 pub var tool = Tool.feather
 
 // The tuft whose map is open in the notebook.
-pub var chosen_tuft = @visit.next_unmapped(@monster) else 0
+pub var chosen_tuft = @progress.next_unmapped(@monster) else 0
 
 pub var shows_doubts = false
 
@@ -37,10 +39,12 @@ pub var attempt: Attempt? = none
 // What the monster has to say about the last thing that happened, if anything.
 pub var remark: Remark? = none
 
-// The visit as this tab last left it, which is what the attempt and the remark are about.
-var last_visit = @visit
+// The progress that the player was last shown, which is what the attempt and the remark are about.
+var shown_progress = @progress
 
-live sight = Sight(@monster, @noted_visit, @bench, @chosen_tuft, @attempt)
+live other_tabs = storage.watch(save.storage_key, on.outside_change: _ = catch_up())
+
+live sight = Sight(@monster, @visit, @bench, @chosen_tuft, @attempt)
 
 pub live phase = @sight.phase
 pub live known = @sight.known
@@ -51,8 +55,8 @@ pub live wish_number = @sight.wish_number
 pub live wished = @sight.wished
 
 pub live gauges = gauges_of(@profile, @sight, @bench.trial)
-pub live sketch = @visit.sketch(@chosen_tuft)
-pub live sweeps = @noted_visit.notebook.listed_sweeps()
+pub live sketch = @progress.sketch(@chosen_tuft)
+pub live sweeps = @visit.notebook.listed_sweeps()
 pub live is_hovering = @phase == :wishing and @attempt is none
 pub live is_granted = @attempt?.is_granted else false
 
@@ -80,30 +84,47 @@ tested claim if @remark is some(:surprised(tuft, evidence, did_rise)) {
 }
 
 fn is_true_objection(tuft: Int, evidence: Trial, did_rise: Bool) -> Bool {
-  Tuft { ..@monster.tufts[tuft], field: @visit.sketch(tuft).map }.rises(evidence) != did_rise
+  Tuft { ..@monster.tufts[tuft], field: @progress.sketch(tuft).map }.rises(evidence) != did_rise
     and @monster.tufts[tuft].rises(evidence) == did_rise
 }
 
 pub fn look_of(guest: Size) -> Look { visitors.monster_numbered(guest).look }
 
+// Another tab may have repainted this monster's map, or moved on to a different wish. This brings
+// the page up to date, and says whether it was behind. A tab that was asleep hears of no saves, so
+// a move that judges or wipes anything has to ask first.
+fn catch_up() -> Bool {
+  save.read_again()
+  if @progress == @shown_progress { return false }
+  @shown_progress = @progress
+  forget_attempt()
+  true
+}
+
+// Every move is saved through here, on top of whatever another tab has saved.
+fn change_album<R: Owned>(move: pure fn(edit Album) -> R, outranks_notes: Bool = false) -> R {
+  _ = catch_up()
+  save.change(move, outranks_notes: outranks_notes)
+}
+
 pub fn meet(next: Size) {
-  save.change(it => it.last_monster = next)
+  change_album(it => it.last_monster = next)
   @number = next
-  @last_visit = @visit
+  @shown_progress = @progress
   @bench = Bench()
   @tool = :feather
-  @chosen_tuft = @visit.next_unmapped(@monster) else 0
+  @chosen_tuft = @progress.next_unmapped(@monster) else 0
   forget_attempt()
 }
 
 // Makes a move in this monster's visit, and saves it.
 fn play<R: Owned>(move: pure fn(edit Visit, Monster) -> R, outranks_notes: Bool = true) -> R {
   (current, subject) = (@number, @monster)
-  outcome = save.change(
+  outcome = change_album(
     it => it.play(current, subject, saved => move(edit saved, subject)),
     outranks_notes: outranks_notes,
   )
-  @last_visit = @visit
+  @shown_progress = @progress
   outcome
 }
 
@@ -116,12 +137,6 @@ pub fn start_over() {
 fn forget_attempt() {
   @attempt = none
   @remark = none
-}
-
-// Another tab may have repainted this monster's map, or moved on to a different wish.
-pub fn hear_other_tab() {
-  if @visit != @last_visit { forget_attempt() }
-  @last_visit = @visit
 }
 
 pub fn show_doubts(is_on: Bool) { @shows_doubts = is_on }
@@ -203,16 +218,8 @@ pub fn mark_taste(taste: Taste) {
 // Once a map agrees with the trial that was shown against it, the monster has no more to say.
 fn drop_settled_objection() {
   some(:surprised(tuft, evidence, did_rise)) = @remark else return
-  repainted = Tuft { field: @visit.sketch(tuft).map, threshold: @profile.thresholds[tuft] }
+  repainted = Tuft { field: @progress.sketch(tuft).map, threshold: @profile.thresholds[tuft] }
   if repainted.rises(evidence) == did_rise { @remark = none }
-}
-
-// A tab that was asleep may have missed another's save. Nothing may be judged or wiped that the
-// player hasn't seen, so this brings the page up to date, and says whether it was behind.
-fn catch_up() -> Bool {
-  shown = copy @visit
-  save.read_again()
-  @visit != shown
 }
 
 // If the map is wrong, the trial that shows so is put on the arm.
@@ -238,7 +245,7 @@ pub fn show_trial_against() {
 }
 
 pub fn open_next_map() {
-  if @visit.next_unmapped(@monster) is some(tuft) { choose_tuft(tuft) }
+  if @progress.next_unmapped(@monster) is some(tuft) { choose_tuft(tuft) }
 }
 
 pub fn tickle() {
@@ -264,4 +271,4 @@ pub fn give_hint() {
   lay_out(hint, :hinted(hint == wish.example))
 }
 
-pub fn set_muted(is_muted: Bool) { save.change(it => it.is_muted = is_muted) }
+pub fn set_muted(is_muted: Bool) { change_album(it => it.is_muted = is_muted) }

@@ -68,7 +68,7 @@ pub view Mapping() {
     on.select={game.choose_tuft(value)}
   >
     view label(tuft) {
-      is_done = game.visit.sketch(tuft).is_confirmed
+      is_done = game.progress.sketch(tuft).is_confirmed
       <span class="dot" class.done={is_done} style.--tuft={tuft_colors[tuft]}></span>
       {tuft_names[tuft]}
       if is_done { <span class="sr-only">"(mapped)"</span> }

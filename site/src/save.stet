@@ -1,15 +1,11 @@
 // The album as the browser keeps it, and the notice that it's damaged.
 import storage
 import widgets/toasts
-import ./game
 import ./rules/album { Album, rescue }
 
-const save_key = "ticklish-monster"
+pub const storage_key = "ticklish-monster"
 
-live slot = storage.slot(save_key, Album(), on.outside_change: read_again())
-
-// The slot tells of no change if it can read neither the old text nor the new.
-live watcher = storage.watch(save_key, on.outside_change: read_again())
+live slot = storage.slot(storage_key, Album())
 
 // A damaged save stays as it is until the next move, when the slot puts its text aside.
 data Damage {
@@ -35,7 +31,7 @@ task show_notice {
 }
 
 fn unreadable_text() -> Text? {
-  if @slot.is_unreadable { Storage.get(:local, save_key) } else { none }
+  if @slot.is_unreadable { Storage.get(:local, storage_key) } else { none }
 }
 
 fn damage_in(unreadable: Text?) -> Damage {
@@ -45,16 +41,16 @@ fn damage_in(unreadable: Text?) -> Damage {
   Damage { text, rescued, notice }
 }
 
+// Takes in whatever the browser has now, damaged or not.
 pub fn read_again() {
   @slot.read_again()
   text = unreadable_text()
   if text != @damage.text { @damage = damage_in(text) }
-  game.hear_other_tab()
 }
 
-// Makes a move in the newest album, and saves it. If it outranks the notes, they make room for it.
+// Makes a move in the album that has just been read again, and saves it. If it outranks the notes,
+// they make room for it.
 pub fn change<R: Owned>(move: pure fn(edit Album) -> R, outranks_notes: Bool = false) -> R {
-  read_again()
   if @damage.rescued.take() is some(kept) { @slot.set(kept) }
   outcome = @slot.change(move)
   if @slot.has_failed and outranks_notes { save_without_notes() }

@@ -62,6 +62,16 @@ test "another tab's saves take away an answer only when they change that monster
   expect speech(first).starts_with("Why am I")
 }
 
+test "an objection goes as soon as another tab mends the map, and the next Check isn't put off" {
+  set_time_limit(120s)
+  first = open_game()
+  get_answer(first, :wrong_map)
+  paint(open_game(), "D2 D3")
+  expect speech(first).starts_with("Why am I")
+  first.click("Check Cherry's map")
+  expect speech(first) == "Yes! That's exactly how Cherry feels."
+}
+
 test "touches that were there when another tab started over aren't noted until they change" {
   tab = open_game()
   map_pip(tab)

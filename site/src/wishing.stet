@@ -15,7 +15,7 @@ pub view Wishing() {
   </p>
   <Atlas/>
   <div class="actions">
-    if game.visit.had_missed_wish and not is_granted {
+    if game.progress.had_missed_wish and not is_granted {
       <button on.click={game.give_hint()}>"Hint"</button>
     }
     <StepButton
