@@ -12,7 +12,7 @@ import ./rules/skin { Patch }
 import ./rules/trial { Tool, Trial }
 import ./rules/visit { Visit }
 import ./rules/visitors
-import ./save
+import ./save { WhenFull }
 
 // Each tab has its own monster, and starts with the last one that was met.
 pub var number = save.album.last_monster
@@ -42,8 +42,6 @@ pub var remark: Remark? = none
 // The progress that the player was last shown, which is what the attempt and the remark are about.
 var shown_progress = @progress
 
-live other_tabs = storage.watch(save.storage_key, on.outside_change: _ = catch_up())
-
 live sight = Sight(@monster, @visit, @bench, @chosen_tuft, @attempt)
 
 pub live phase = @sight.phase
@@ -67,6 +65,8 @@ pub live doubts = find_doubts()
 // The chosen tuft, as the player has painted it.
 live imagined = Tuft { field: @sketch.map, threshold: @profile.thresholds[@chosen_tuft] }
 
+// These two work out what a tuft feels, which the claim in app.stet allows only to those that it
+// names. It can name a function, but not a live value.
 fn review_map() -> Review { Review(@sight.findings, @imagined) }
 
 // During the wishes, every map is confirmed.
@@ -90,6 +90,8 @@ fn is_true_objection(tuft: Int, evidence: Trial, did_rise: Bool) -> Bool {
 
 pub fn look_of(guest: Size) -> Look { visitors.monster_numbered(guest).look }
 
+live other_tabs = storage.watch(save.storage_key, on.outside_change: _ = catch_up())
+
 // Another tab may have repainted this monster's map, or moved on to a different wish. This brings
 // the page up to date, and says whether it was behind. A tab that was asleep hears of no saves, so
 // a move that judges or wipes anything has to ask first.
@@ -102,13 +104,13 @@ fn catch_up() -> Bool {
 }
 
 // Every move is saved through here, on top of whatever another tab has saved.
-fn change_album<R: Owned>(move: pure fn(edit Album) -> R, outranks_notes: Bool = false) -> R {
+fn change_album<R: Owned>(move: pure fn(edit Album) -> R, when_full: WhenFull) -> R {
   _ = catch_up()
-  save.change(move, outranks_notes: outranks_notes)
+  save.change(move, when_full)
 }
 
 pub fn meet(next: Size) {
-  change_album(it => it.last_monster = next)
+  change_album(it => it.last_monster = next, :keep_notes)
   @number = next
   @shown_progress = @progress
   @bench = Bench()
@@ -117,13 +119,11 @@ pub fn meet(next: Size) {
   forget_attempt()
 }
 
-// Makes a move in this monster's visit, and saves it.
-fn play<R: Owned>(move: pure fn(edit Visit, Monster) -> R, outranks_notes: Bool = true) -> R {
+// Makes a move in this monster's visit, and saves it. Paint, wishes and stars outrank the notes.
+fn play<R: Owned>(move: pure fn(edit Visit, Monster) -> R, when_full: WhenFull = :drop_notes) -> R {
   (current, subject) = (@number, @monster)
-  outcome = change_album(
-    it => it.play(current, subject, saved => move(edit saved, subject)),
-    outranks_notes: outranks_notes,
-  )
+  outcome =
+    change_album(it => it.play(current, subject, saved => move(edit saved, subject)), when_full)
   @shown_progress = @progress
   outcome
 }
@@ -177,7 +177,7 @@ fn note(arrival: Arrival) {
 
   play(
     (saved, subject) => saved.note(subject, arrival.trial, sweep: arrival.sweep),
-    outranks_notes: false,
+    when_full: :keep_notes,
   )
 }
 
@@ -271,4 +271,4 @@ pub fn give_hint() {
   lay_out(hint, :hinted(hint == wish.example))
 }
 
-pub fn set_muted(is_muted: Bool) { change_album(it => it.is_muted = is_muted) }
+pub fn set_muted(is_muted: Bool) { change_album(it => it.is_muted = is_muted, :keep_notes) }

@@ -48,12 +48,14 @@ pub fn read_again() {
   if text != @damage.text { @damage = damage_in(text) }
 }
 
-// Makes a move in the album that has just been read again, and saves it. If it outranks the notes,
-// they make room for it.
-pub fn change<R: Owned>(move: pure fn(edit Album) -> R, outranks_notes: Bool = false) -> R {
+// What's done if the browser has room for a move only without the notes.
+pub type WhenFull = drop_notes | keep_notes
+
+// Makes a move in the album that has just been read again, and saves it.
+pub fn change<R: Owned>(move: pure fn(edit Album) -> R, when_full: WhenFull) -> R {
   if @damage.rescued.take() is some(kept) { @slot.set(kept) }
   outcome = @slot.change(move)
-  if @slot.has_failed and outranks_notes { save_without_notes() }
+  if @slot.has_failed and when_full == :drop_notes { save_without_notes() }
   if not @slot.has_failed and not @slot.is_unreadable {
     @damage.text = none
     if @damage.is_notice_seen { @damage.notice = none }
