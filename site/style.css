@@ -16,7 +16,7 @@ html, body { background: #180f33 }
 
 .page {
   /* The picture grows with the window, as long as the tools still fit below it. */
-  max-width: clamp(1120px, (100dvh - 215px) * 5 / 3 + 448px, 1720px);
+  max-width: clamp(1120px, (100dvh - 215px) * var(--picture-width) / var(--picture-height) + 448px, 1720px);
   margin: 0 auto;
   padding: 0 20px 20px;
   background: none;
@@ -79,6 +79,11 @@ main.zoomed { --patch-gestures: pinch-zoom }
 .go:hover:enabled { background: #4a2f7d }
 
 .theater { position: relative }
+
+/* The canvas and each overlay is a picture, so they're sized and cropped alike. The canvas is at the
+   foot of the theater, and its size comes from layout.stet, by way of app.stet. */
+.picture { width: 100%; margin: 0 }
+.overlay { position: absolute; bottom: 0; left: 0; aspect-ratio: var(--picture-width) / var(--picture-height) }
 
 .speech {
   position: absolute;
@@ -153,6 +158,7 @@ main.zoomed { --patch-gestures: pinch-zoom }
   .lab { gap: 6px }
   .notebook { padding: 12px }
   .theater { margin-inline: -8px; overflow: hidden }
+  .picture { width: 122%; max-width: none; margin-left: -2% }
 
   /* Its height is fixed, so that the arm doesn't move under a finger when the words change. */
   .speech {

@@ -16,6 +16,7 @@ import ./rules/skin
 import ./rules/visit { Visit }
 import ./rules/visitors
 import ./save
+import ./scene/layout
 import ./sound { SoundSwitch }
 import ./stage { Stage }
 import ./tray { Tray }
@@ -46,7 +47,11 @@ claim never uses Field.feeling_from except [
 ]
 
 view Page() {
-  <DoublePressGuard class="page dark">
+  <DoublePressGuard
+    class="page dark"
+    style.--picture-width={layout.width}
+    style.--picture-height={layout.height}
+  >
     <header>
       <h1>"The Ticklish Monster"</h1>
       <Roster/>

@@ -1,12 +1,5 @@
-/* This lies just over the canvas, which is at the foot of the theater. */
 .gauges {
   container-type: inline-size;
-  position: absolute;
-  bottom: 0;
-  left: 0;
-  width: 100%;
-  aspect-ratio: 1100 / 660;
-  margin: 0;
   padding: 0;
   list-style: none;
   pointer-events: none;
@@ -33,7 +26,3 @@
 .gauges .lit { background: var(--gold); color: var(--ink); font-weight: 700 }
 
 .gauges .lit .reading::before { content: "▲"; margin-right: 0.1em; font-size: 0.75em; line-height: 0 }
-
-@media (max-width: 640px) {
-  .gauges { width: 122%; margin-left: -2% }
-}

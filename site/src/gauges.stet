@@ -9,15 +9,11 @@ pub view Gauges() {
   // Gauges change no note, check, wish or star.
   claim never uses save.change
 
-  <ul class="gauges" aria-label="Gauges">
+  <ul class="gauges picture overlay" aria-label="Gauges">
     for tuft, gauge in game.gauges key tuft {
-      top = layout.gauge_top(tuft, game.gauges.size)
+      top = layout.in_percent(layout.gauge_top(tuft, game.gauges.size))
       reading = words.reading(gauge)
-      <li
-        class.lit={gauge.is_lit()}
-        style.left="{100.0 * top.x / layout.width}%"
-        style.top="{100.0 * top.y / layout.height}%"
-      >
+      <li class.lit={gauge.is_lit()} style.left="{top.x}%" style.top="{top.y}%">
         <span class="sr-only">"{tuft_names[tuft]}: {reading}"</span>
         <span class="reading" aria-hidden="true">{reading}</span>
       </li>

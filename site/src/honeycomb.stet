@@ -3,15 +3,18 @@ import ./cursor
 import ./game
 import ./rules/nerve { Field, Zone }
 import ./rules/skin { Patch }
-import ./scene/layout { Point, center_of, patch_radius }
+import ./scene/layout { Area, Point, center_of, patch_radius, skin_area }
 
 // A map is the part of the picture that has the skin in it.
-const corner = Point { x: 186.0, y: 302.0 }
-const map_width = 688.0
-pub const view_box = "186 302 688 308"
+pub const view_box = view_box_of(skin_area)
+
+fn view_box_of(area: Area) -> Text {
+  [area.corner.x, area.corner.y, area.size.x, area.size.y].map(units => units.to_fixed(0)).join(" ")
+}
 
 pub fn patch_under(event: PointerEvent) -> Patch? {
-  layout.patch_under(corner + Point { x: event.x, y: event.y } * (map_width / event.width))
+  scale = skin_area.size.x / event.width
+  layout.patch_under(skin_area.corner + Point { x: event.x, y: event.y } * scale)
 }
 
 fn points(corners: [Point]) -> Text {

@@ -4,7 +4,7 @@ import ./cursor
 import ./double_press
 import ./game
 import ./rules/skin { Patch }
-import ./scene/layout { Point }
+import ./scene/layout { Point, skin_area }
 import ./scene/motion { Motion }
 import ./scene/picture
 import ./scene/scene { Scene, Signal, Study }
@@ -121,6 +121,7 @@ fn focus_arm() { document.element("canvas#arm").focus(prevent_scroll: true) }
 pub view Stage() {
   <canvas
     id="arm"
+    class="picture"
     width={layout.width * picture.pixels_per_unit}
     height={layout.height * picture.pixels_per_unit}
     role="application"
@@ -136,5 +137,21 @@ pub view Stage() {
     on.pointerleave={cursor.point_at(none)}
     on.keydown={key_down(event)}
   ></canvas>
-  <div class="surround" aria-hidden="true" on.mousedown.prevent={focus_arm()}></div>
+  <Surround/>
+}
+
+// This covers all of the picture but the skin, so that a finger can scroll the page from there.
+view Surround() {
+  near = layout.in_percent(skin_area.corner)
+  far = layout.in_percent(skin_area.corner + skin_area.size)
+
+  <div
+    class="surround picture overlay"
+    aria-hidden="true"
+    style.--left="{near.x}%"
+    style.--top="{near.y}%"
+    style.--right="{far.x}%"
+    style.--bottom="{far.y}%"
+    on.mousedown.prevent={focus_arm()}
+  ></div>
 }

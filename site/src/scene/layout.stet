@@ -7,11 +7,18 @@ pub Point is vector
 
 pub fn Point.length(self) -> F64 { (@x * @x + @y * @y).sqrt() }
 
+fn Point.rounded(self) -> Point { Point { x: @x.round(), y: @y.round() } }
+
 // Angles run clockwise from the right, as they do on a canvas.
 pub fn polar(angle: F64, length: F64) -> Point { Point { x: angle.cos(), y: angle.sin() } * length }
 
 pub const width = 1100.0
 pub const height = 660.0
+
+// How far across the picture a point is, and how far down, for what the page lays over the canvas.
+pub fn in_percent(point: Point) -> Point {
+  Point { x: 100.0 * point.x / width, y: 100.0 * point.y / height }
+}
 
 pub const patch_width = 80.0
 pub const patch_radius = patch_width / 3.0.sqrt()
@@ -22,6 +29,20 @@ pub fn center_of(patch: Patch) -> Point {
     x: F64(skin.half_steps_along(patch)) * patch_width / 2.0,
     y: F64(skin.row_of(patch)) * patch_radius * 1.5,
   }
+}
+
+pub data Area { corner: Point, size: Point }
+
+// The part of the picture that has the skin in it. A map shows just this, and a finger can't scroll
+// the page from it.
+pub const skin_area = area_round_patches()
+
+// This leaves a little room beyond the outermost patches, and comes to whole units.
+fn area_round_patches() -> Area {
+  room = 4.0
+  reach = Point { x: patch_width / 2.0 + room, y: patch_radius + room }
+  corner = (center_of(0) - reach).rounded()
+  Area { corner, size: (center_of(skin.patch_count - 1) + reach).rounded() - corner }
 }
 
 pub fn patch_under(point: Point) -> Patch? {

@@ -16,3 +16,15 @@ test "patches are drawn side by side exactly when the rules call them neighbors"
 }
 
 expect patch_under(Point { x: 150.0, y: 160.0 }) is none
+
+expect skin_area
+  == Area { corner: Point { x: 186.0, y: 302.0 }, size: Point { x: 688.0, y: 308.0 } }
+
+test "every corner of every patch is in the skin's area" {
+  for patch in skin.patches {
+    for corner in hexagon(center_of(patch), patch_radius) {
+      within = corner - skin_area.corner
+      expect 0.0 < within.x < skin_area.size.x and 0.0 < within.y < skin_area.size.y
+    }
+  }
+}
