@@ -17,7 +17,7 @@ live scene = Scene {
   cursor: cursor.patch,
   is_hovering: game.is_hovering,
   wished: game.wished,
-  notes: if game.phase == :mapping {
+  markings: if game.phase == :mapping {
     :study(Study {
       tuft: game.chosen_tuft,
       map: game.sketch.map,

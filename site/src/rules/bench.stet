@@ -74,7 +74,7 @@ pub fn Bench.make(edit self, move: Move) -> Arrival? {
 
   before = copy @trial
   match move {
-    :press(patch, tool) => _ = @press(patch, tool)
+    :press(patch, tool) => @press(patch, tool)
     :drag_to(patch) => @drag_to(patch)
     :release => @release()
     :lay_out(trial, tool) => @lay_out(trial, tool)
@@ -90,25 +90,21 @@ pub fn Bench.make(edit self, move: Move) -> Arrival? {
   }
 }
 
-// Takes hold of the touch on this patch, or else puts a new one there. Returns false if the arm
-// has no room for it.
-fn Bench.press(edit self, patch: Patch, tool: Tool) -> Bool {
+// Takes hold of the touch on this patch, or else puts a new one there if the arm has room for it.
+fn Bench.press(edit self, patch: Patch, tool: Tool) {
   spec before = old @trial.touches
   spec is_taken = any touch in before { touch.patch == patch }
-  claim result == (is_taken or before.size < 3)
+  spec is_allowed = is_taken or before.size < 3
   claim @trial.touches
-    == if result and not is_taken { before + [Touch { tool, patch }] } else { before }
-  claim if result { @held_patch() == patch } else { identical(self, old self) }
-  claim if result and @grip is some(held) { held.is_tap == is_taken }
+    == if is_allowed and not is_taken { before + [Touch { tool, patch }] } else { before }
+  claim if is_allowed { @held_patch() == patch } else { identical(self, old self) }
+  claim if is_allowed and @grip is some(held) { held.is_tap == is_taken }
 
   if @trial.touch_on(patch) is some(touch) {
     @grip = Grip { touch, is_tap: true }
-    return true
+  } else if @can_press(patch) {
+    @put_down(Touch { tool, patch }, @trial)
   }
-
-  if not @can_press(patch) { return false }
-  @put_down(Touch { tool, patch }, @trial)
-  true
 }
 
 // A touch stays where it is when it's dragged over another.

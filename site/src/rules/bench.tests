@@ -3,13 +3,13 @@ import ./trial { written }
 fn at(name: Str) -> Patch { skin.patches_named(name)[0] }
 
 fn tap(edit bench: Bench, name: Str, tool: Tool = :feather) {
-  _ = bench.press(at(name), tool)
+  bench.press(at(name), tool)
   bench.release()
 }
 
 fn drag(edit bench: Bench, path: Str, tool: Tool = :feather) {
   patches = skin.patches_named(path)
-  _ = bench.press(patches[0], tool)
+  bench.press(patches[0], tool)
   for patch in patches { bench.drag_to(patch) }
   bench.release()
 }
@@ -25,7 +25,8 @@ test "one tap puts a touch down, and another takes it off, whatever tool is chos
 test "a fourth touch is refused, and the drag that follows moves nothing" {
   var bench = Bench()
   for name in ["A1", "B1", "C1"] { tap(edit bench, name) }
-  expect not bench.press(at("D1"), :ice)
+  expect not bench.can_press(at("D1"))
+  bench.press(at("D1"), :ice)
   bench.drag_to(at("E1"))
   expect bench.trial == written(feathers: "A1 B1 C1")
 }
@@ -43,7 +44,7 @@ test "a dragged touch keeps its tool, hops over another, and can come back to it
 test "an interrupted tap takes nothing off" {
   var bench = Bench()
   tap(edit bench, "C2")
-  _ = bench.press(at("C2"), :feather)
+  bench.press(at("C2"), :feather)
   bench.cancel()
   bench.release()
   expect bench.trial == written(feathers: "C2")
@@ -95,7 +96,7 @@ test "a sweep's other touches are always on the arm" (steps: List<Step>) {
   var bench = Bench()
   for step in steps {
     match step {
-      :press(patch, tool) => _ = bench.press(patch, tool)
+      :press(patch, tool) => bench.press(patch, tool)
       :drag_to(patch) => bench.drag_to(patch)
       :release => bench.release()
       :cancel => bench.cancel()

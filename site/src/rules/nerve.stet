@@ -42,7 +42,6 @@ pub fn Field.feeling_from(self, touch: Touch) -> Feeling {
 
 // A feeling depends on this trial alone. Nothing is carried over from the one before.
 pub fn Field.feeling(self, trial: Trial) -> Feeling {
-  claim result.excitement >= 0 and result.calming >= 0
   claim result.excitement == trial.touches.sum(touch => max(worth(self, touch), 0))
   claim result.calming == trial.touches.sum(touch => max(-worth(self, touch), 0))
   claim result.excitement - result.calming == trial.touches.sum(touch => worth(self, touch))

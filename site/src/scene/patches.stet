@@ -1,4 +1,4 @@
-// The honeycomb of skin on the arm, with the player's paint and notes on it.
+// The honeycomb of skin on the arm, with the player's paint and marks on it.
 import browser
 import ../rules/nerve { Field }
 import ../rules/skin { Patch }
@@ -14,7 +14,7 @@ const calming_color = "#8a97ab"
 pub fn draw_patches(pen: Pen, scene: Scene) {
   draw_backing(pen, fur_color(scene.look, 38), 26.0)
   draw_backing(pen, "#e0ab8c", 16.0)
-  match scene.notes {
+  match scene.markings {
     :study(study) => draw_study(pen, study)
     :atlas(maps) => draw_atlas(pen, maps)
   }

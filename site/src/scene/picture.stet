@@ -51,7 +51,7 @@ fn draw_touch(pen: Pen, scene: Scene, touch: Touch, seconds: F64) {
   var scale = if scene.held == touch.patch { 1.2 } else { 1.0 }
 
   // Once the patches have badges, a touch is drawn smaller and lower, to leave them in view.
-  if scene.notes is :atlas(_) {
+  if scene.markings is :atlas(_) {
     scale *= 0.75
     center.y += 14.0
   }

@@ -12,13 +12,13 @@ pub data Scene {
   cursor: Patch?,
   is_hovering: Bool,
   wished: Pattern?,
-  notes: Notes,
+  markings: Markings,
   signals: List<Signal>,
   is_cheering: Bool,
 }
 
 // What's drawn on the skin: one tuft's map while it's being painted, and later all of the maps.
-pub type Notes = study(Study) | atlas(List<Field>)
+pub type Markings = study(Study) | atlas(List<Field>)
 
 // The tuft that's being mapped. Each mark says whether it stood up for a touch on that patch.
 pub data Study { tuft: Int, map: Field, marks: List<(Patch, Bool)>, doubts: List<Patch> }
