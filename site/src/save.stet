@@ -1,7 +1,8 @@
 // The album as the browser keeps it, and the notice that it's damaged.
 import storage
 import widgets/toasts
-import ./rules/album { Album, rescue }
+import ./rules/album { Album }
+import ./rules/rescue { rescue }
 
 pub const storage_key = "ticklish-monster"
 

@@ -1,10 +1,7 @@
-import json { Tree }
-import ./bench { Sweep }
 import ./nerve { Field }
-import ./notebook { Notebook }
 import ./right_moves { confirm_maps, grant_wishes }
 import ./skin
-import ./trial { Trial, written }
+import ./trial { Trial }
 
 // Pip and Bramble, whose first two tufts and wishes are different.
 type Who = Int where 0 <= it <= 1
@@ -98,7 +95,10 @@ test "two monsters' progress follows a plain model, through a save after every m
   }
 }
 
-fn finish(edit album: Album, number: Int) {
+// A visit just as the save has it, before it's rechecked.
+pub fn as_saved(album: Album, number: Int) -> Visit { album.saved(number) }
+
+pub fn finish(edit album: Album, number: Int) {
   guest = visitors.monster_numbered(number)
   album.play(number, guest, visit => {
     confirm_maps(edit visit, guest, guest.tufts.size)
@@ -106,7 +106,7 @@ fn finish(edit album: Album, number: Int) {
   })
 }
 
-fn begin(edit album: Album, number: Int) {
+pub fn begin(edit album: Album, number: Int) {
   album.play(number, visitors.monster_numbered(number), visit => visit.paint(0, 0, :ticklish))
 }
 
@@ -134,113 +134,4 @@ test "a visitor who's in stays, unless another was left partway, and a bad numbe
   expect album.waiting_visitor(9) == 7
   begin(edit album, 72_057_594_037_927_936)
   expect album.waiting_visitor(7) == 72_057_594_037_927_936
-}
-
-// What the page starts from, if this text is saved.
-fn opened(text: Str) -> Album { json.try_decode<Album>(text) else rescue(text) else Album() }
-
-// The monsters in `played`, in the order that the save has them.
-const met: List<Int> = [2, 0, 6, 1]
-
-// Nib is painted, Pip is finished, a visitor is started over, and Bramble has had a map refused.
-// Nib and Bramble have notes.
-fn played() -> Album {
-  var album = Album { last_monster: 2, is_muted: true }
-  begin(edit album, 2)
-  for number in [0, 6] { finish(edit album, number) }
-  album.play(6, visitors.monster_numbered(6), visit => visit.start_over())
-  album.play(1, family[1], visit => {
-    confirm_maps(edit visit, family[1], 1)
-    expect visit.check_map(family[1], 1) is not none
-  })
-
-  for number in [1, 2] {
-    album.play(number, family[number], visit => {
-      for names in ["C2", "C2 D2"] {
-        visit.note(family[number], written(feathers: names), sweep: Sweep {})
-      }
-    })
-  }
-
-  album
-}
-
-// The path of this value, and of each inside it. One of a map's 32 zones stands for the rest.
-fn paths_in(tree: Tree, path: List<Text>) -> List<List<Text>> {
-  var found: List<List<Text>> = [path]
-  match tree {
-    :list(items) => for i, item in items {
-      if i == 0 or items.size < skin.patch_count { found.append(paths_in(item, path + ["{i}"])) }
-    }
-    :object(fields) => for i, name in fields.names {
-      found.append(paths_in(fields.values[i], path + [name]))
-    }
-    else => {}
-  }
-
-  found
-}
-
-// Puts the junk in place of each value of the save in turn.
-fn expect_damage_to_stay_put(junk: Str) {
-  album = played()
-  whole = json.parse(json.encode(album)).tree()
-  for path in paths_in(whole, []) {
-    // A number that turns into another monster's has a test of its own.
-    is_number = path.size == 3 and path[2] == "0"
-    if path.is_empty() or (is_number and met.any(number => json.try_decode<Int>(junk) == number)) {
-      continue
-    }
-
-    var marked = copy whole
-    expect marked.put_at(path.map(step => step[..]), json.from_text("?"))
-    text = marked.json().replace(`"?"`, junk)
-    after = opened(text)
-    expect path[0] == "last_monster" or after.last_monster == 2
-    expect path[0] == "is_muted" or after.is_muted
-    if path == ["visits"] { continue }
-    for place, number in met {
-      if path.get(1) != "{place}" {
-        expect after.saved(number) == album.saved(number)
-      } else if path.get(3) == "notebook" {
-        expect after.saved(number).without_notes() == album.saved(number).without_notes()
-        expect json.try_decode<Album>(text) is not none
-          or after.saved(number).notebook == Notebook()
-      } else if json.try_decode<Album>(text) is none {
-        expect after.saved(number) == Visit()
-      }
-    }
-  }
-}
-
-test "junk in one part of a save costs no other part anything" (junk: json.Sample) {
-  set_time_limit(120s)
-  expect_damage_to_stay_put(junk.tree().json())
-}
-
-test "nor does a number that's out of range, a repeated name or a deep list" {
-  expect_damage_to_stay_put(
-    each(
-      "-3",
-      "7",
-      "1e999",
-      "72057594037927937",
-      `{"best_stars":1,"best_stars":2}`,
-      "[".repeat(20_000) + "]".repeat(20_000),
-    )
-  )
-}
-
-test "a part whose number has turned into another monster's doesn't take that one's place" {
-  album = played()
-  (from, to) = (each(met), each(met))
-  if from == to { return }
-  after = opened(json.encode(album).replace("[{from},\{\"sketches", "[{to},\{\"sketches"))
-  expect after.saved(from) == Visit()
-
-  // With no map confirmed in either, nothing tells the visitor's part from Nib's, so the stars win.
-  expect after.saved(to) == album.saved(if (from, to) == (6, 2) { from } else { to })
-  for number in met {
-    if number != from and number != to { expect after.saved(number) == album.saved(number) }
-  }
 }
