@@ -1,7 +1,7 @@
 // The notebook's page for a monster whose wishes have all come true.
 import ./atlas { Atlas }
 import ./game
-import ./rules/album
+import ./rules/queue
 import ./step { StepButton }
 
 pub view Finished() {
@@ -14,7 +14,7 @@ pub view Finished() {
   <Atlas/>
   <div class="actions">
     <StepButton on.step={game.start_over()}>"Start over"</StepButton>
-    <StepButton class="go" on.step={game.meet(album.number_after(game.number))}>
+    <StepButton class="go" on.step={game.meet(queue.number_after(game.number))}>
       "Next monster"
     </StepButton>
   </div>

@@ -3,6 +3,7 @@ import browser
 import ./game
 import ./rules/family { family_profiles }
 import ./rules/monster { Look }
+import ./rules/queue
 import ./save
 import ./scene/face
 
@@ -15,7 +16,7 @@ fn draw_portrait(canvas: HTMLCanvasElement, look: Look) {
 }
 
 pub view Roster() {
-  live waiting = save.album.waiting_visitor(game.number)
+  live waiting = queue.waiting_visitor(save.album, game.number)
   live is_visitor_in = game.number >= family_profiles.size
   live guest = if @is_visitor_in { game.number } else { @waiting }
   live guest_look = game.look_of(@guest)

@@ -1,6 +1,5 @@
 // All that's saved in the browser.
 import json { Json }
-import ./family { family }
 import ./monster { Monster }
 import ./visit { Stars, Visit }
 import ./visitors { wishes_each }
@@ -14,14 +13,6 @@ pub type Album {
 }
 
 pub Album is Json
-
-// The monsters go round to Pip after the largest number that a save can hold.
-pub fn number_after(number: Size) -> Size {
-  claim never panics
-  claim result == if number == 72_057_594_037_927_936 { 0 } else { number + 1 }
-
-  Size.of(number + 1) else 0
-}
 
 pub fn Album.new() -> Album { Album {} }
 
@@ -68,37 +59,10 @@ pub fn Album.without_notes(self) -> Album {
 
 pub fn Album.best_stars(self, number: Int) -> Stars { @saved(number).best_stars }
 
+// The number of each monster that has a visit in the save.
+pub fn Album.numbers_met(self) -> List<Int> { @visits.keys() }
+
 // Whether the player has paint or notes for this visitor, and has yet to grant all of its wishes.
-fn Album.is_under_way(self, visitor: Int) -> Bool {
+pub fn Album.is_under_way(self, visitor: Int) -> Bool {
   @saved(visitor).is_begun() and @saved(visitor).wishes_granted < wishes_each
-}
-
-// Where the Visitor button leads while this monster is in. That's the highest-numbered visitor who
-// was left partway, or else the visitor who's in, or else the first who has no stars yet.
-pub fn Album.waiting_visitor(self, current: Size) -> Size {
-  claim result >= family.size
-
-  // Whatever became of the others, one who was left partway is passed over only for a later one.
-  claim every number: Size {
-    if number >= family.size and @is_under_way(number) {
-      @is_under_way(result) and result >= number
-    }
-  }
-
-  claim @is_under_way(result)
-    or if current >= family.size {
-      result == current
-    } else {
-      @best_stars(result) == 0 and every number in family.size..result { @best_stars(number) > 0 }
-    }
-
-  // A damaged save may have a number that's no monster's.
-  partway = @visits.keys().filter(
-    number => Size.of(number) is not none and number >= family.size and @is_under_way(number)
-  )
-  if partway.max() is some(highest) { return highest }
-  if current >= family.size { return current }
-  var newest = family.size
-  while @best_stars(newest) > 0 { newest += 1 }
-  newest
 }

@@ -1,3 +1,4 @@
+import ./family { family }
 import ./nerve { Field }
 import ./right_moves { confirm_maps, grant_wishes }
 import ./skin
@@ -108,30 +109,4 @@ pub fn finish(edit album: Album, number: Int) {
 
 pub fn begin(edit album: Album, number: Int) {
   album.play(number, visitors.monster_numbered(number), visit => visit.paint(0, 0, :ticklish))
-}
-
-test "the visitor who waits is the latest to be left partway, or else a new one" {
-  var album = Album()
-  expect album.waiting_visitor(0) == 6
-  for number in 6..=7 { finish(edit album, number) }
-  album.play(6, visitors.monster_numbered(6), visit => visit.start_over())
-  expect album.waiting_visitor(0) == 8
-  begin(edit album, 6)
-  expect album.waiting_visitor(0) == 6
-  begin(edit album, 8)
-  expect album.waiting_visitor(0) == 8
-  finish(edit album, 8)
-  expect album.waiting_visitor(0) == 6
-  finish(edit album, 6)
-  expect album.waiting_visitor(0) == 9
-}
-
-test "a visitor who's in stays, unless another was left partway, and a bad number is no visitor" {
-  var album = Album()
-  for number in [2, -1, 72_057_594_037_927_937] { begin(edit album, number) }
-  expect album.waiting_visitor(2) == 6 and album.waiting_visitor(9) == 9
-  begin(edit album, 7)
-  expect album.waiting_visitor(9) == 7
-  begin(edit album, 72_057_594_037_927_936)
-  expect album.waiting_visitor(7) == 72_057_594_037_927_936
 }
