@@ -2,8 +2,8 @@
 import json
 import test_tabs { BrowserTab, css }
 import ./helpers {
-  arm, center, map_pip, on_arm, open_game, open_save, paint, patches_in, saved_text, stars_of,
-  tap_each, text_of,
+  arm, center, drag, map_pip, on_arm, open_game, open_laptop, open_save, paint, patches_in,
+  saved_text, speech, stars_of, tap_each, text_of, tickle,
 }
 import ./rules/album { Album }
 import ./rules/monster { Monster, tuft_names }
@@ -12,6 +12,25 @@ import ./rules/skin
 import ./rules/visitors
 
 with test_tabs
+
+test "the example in README.md earns Pip's three stars" {
+  set_time_limit(120s)
+  tab = open_laptop()
+  drag(tab, "A2 B2 C2 D2 E2 F2 G2 H2 H3 G3 F3 E3 D3 C3 B3 A3")
+  expect patches_in(tab, "#map .rose") == "C2 D2 D3"
+  paint(tab, "C2 D2 D3")
+  tab.click("Check Cherry's map")
+  expect speech(tab) == "Yes! That's exactly how Cherry feels."
+  tab.click("Next tuft")
+  paint(tab, "D2 E2 F2 E3")
+  tab.click("Check Mango's map")
+  expect speech(tab).ends_with("Can you raise Mango, and no other tuft?")
+  tickle(tab, "F2")
+  tab.click("Next wish")
+  expect speech(tab) == "Can you raise all my tufts at once?"
+  tickle(tab, "D2")
+  expect text_of(tab, "h2") == "Pip is tickled pink!" and stars_of(tab, "Pip") == "3 stars"
+}
 
 test "it fits a phone, where a finger can sweep the arm" {
   tab = open_game()
